@@ -77,6 +77,12 @@ pub fn Bath.rock(edit self) {
   @tilt = (@tilt + @flow).clamp(-steepest_tilt, steepest_tilt)
 }
 
+// Calms the water for one tick, as the bather does on reaching the beach.
+pub fn Bath.steady(edit self) {
+  @flow = 0
+  @tilt = @tilt * 7 / 8
+}
+
 // Lets the water that's above the rim pour out for one tick. No other code takes water out.
 pub fn Bath.overflow(edit self) -> Spill {
   claim (result.head > 0) == (old @height_at(:head) > rim_height)
@@ -84,7 +90,7 @@ pub fn Bath.overflow(edit self) -> Spill {
   claim @remaining == old @remaining - result.total()
 
   // Every cup that goes, even the last, had some of its water above the rim.
-  claim if result.total() > 0 { @crest() + depth_per_cup + tilt_per_cup > rim_height }
+  claim if result.total() > 0 { @is_brimming() }
 
   // A bather who keeps the water flat loses none of it.
   claim if old @tilt == 0 { identical(self, old self) }
@@ -106,6 +112,11 @@ pub fn Bath.overflow(edit self) -> Spill {
 
 // The height of the water at its higher end.
 pub fn Bath.crest(self) -> Int { max(@height_at(:head), @height_at(:taps)) }
+
+// Whether one more cup at the higher end would stand above the rim.
+pub spec fn Bath.is_brimming(self) -> Bool { @crest() + depth_per_cup + tilt_per_cup > rim_height }
+
+pub spec fn Bath.is_still(self) -> Bool { @tilt == 0 and @flow == 0 }
 
 const ticks_per_rock = 84
 

@@ -1,0 +1,96 @@
+// One crossing of the bay, which brings the kite, the tub and the bath together.
+import ./bath { Bath, Spill, fastest_flow }
+import ./bay { Bay }
+import ./kite { Kite, Line, Strength }
+import ./tub { Tub }
+
+// A bump at one meter per second jolts the bath by this much.
+const flow_per_impact = 2600.0
+
+// Anything gentler is only the tub scraping along a shore.
+const gentlest_bump = 0.6
+
+// The clock starts at the first tug, so a player can take their time over that one.
+pub type Stage = moored | under_way | arrived
+
+pub type Voyage {
+  pub readonly bay: Bay,
+  // How many ticks the kite has flown of its current figure eight.
+  pub readonly kite_ticks: Int,
+  pub readonly stage: Stage = :moored,
+  pub readonly ticks: Int where it >= 0 = 0,
+  pub readonly line: Line = :slack,
+  pub readonly tub: Tub = Tub {},
+  pub readonly bath: Bath = Bath(),
+}
+
+// What there was to see and hear in one tick.
+pub data Events { tug: Strength = 0, bump: F64 = 0.0, spill: Spill = Spill {} }
+
+pub fn Voyage.new(take bay: Bay, kite_ticks: Int = 0) -> Voyage { Voyage { bay, kite_ticks } }
+
+pub fn Voyage.eights_flown(self) -> F64 { F64(@kite_ticks) / F64(@bay.ticks_per_eight) }
+pub fn Voyage.kite(self) -> Kite { Kite.after(@eights_flown()) }
+
+pub fn Voyage.would_tug_spill(self) -> Bool { @bath.would_spill(@kite().pull(:taut)) }
+
+// Plays one tick, with the line as the player is holding it.
+pub fn Voyage.advance(edit self, line: Line) -> Events {
+  spec is_towing = line == :taut and old @stage != :arrived
+
+  // A slack line never pulls. The tub only glides, wherever the kite is.
+  claim if not is_towing { identical(@tub, old @tub.glide(@bay).tub) }
+  claim if is_towing { identical(@tub, old @tub.towed_by(@kite()).glide(@bay).tub) }
+  claim (result.tug > 0) == (is_towing and old @line == :slack)
+
+  // Water leaves only as a spill that's reported, and only while it's within a cup of the rim.
+  claim @bath.remaining == old @bath.remaining - result.spill.total()
+  claim if result.spill.total() > 0 { @bath.is_brimming() }
+
+  // Still water stays still unless there's a tug or a bump.
+  claim if old @bath.is_still() and result.tug == 0 and result.bump == 0.0 {
+    identical(@bath, old @bath)
+  }
+
+  // Nothing that happens after the finish can change the result.
+  claim if old @stage == :arrived {
+    @stage == :arrived and @ticks == old @ticks and @bath.remaining == old @bath.remaining
+  }
+
+  tug = @set_line(if @stage == :arrived { :slack } else { line })
+  bump = @move_tub()
+  @kite_ticks = (@kite_ticks + 1).floor_mod(@bay.ticks_per_eight)
+  if @stage != :under_way {
+    @bath.steady()
+    return Events {}
+  }
+
+  @bath.rock()
+  spill = @bath.overflow()
+  @ticks += 1
+  if @tub.position.y >= @bay.length { @stage = :arrived }
+
+  Events { tug, bump, spill }
+}
+
+// Returns the strength of the tug, which is 0 unless the line has just come tight.
+fn Voyage.set_line(edit self, line: Line) -> Strength {
+  tug = if @line == :slack { @kite().pull(line) } else { 0 }
+  @line = line
+  @bath.tug(tug)
+  if tug > 0 and @stage == :moored { @stage = :under_way }
+
+  tug
+}
+
+// Returns the speed of any bump.
+fn Voyage.move_tub(edit self) -> F64 {
+  towed = if @line == :taut { @tub.towed_by(@kite()) } else { @tub }
+  glide = towed.glide(@bay)
+  @tub = glide.tub
+  if glide.impact < gentlest_bump { return 0.0 }
+
+  // The tub stops short, and its water carries on toward the taps.
+  @bath.jolt(-(glide.impact * flow_per_impact).to_int_clamped(0, fastest_flow))
+  glide.impact
+}

@@ -2,6 +2,7 @@
 import ./bath { Bath, Spill, fastest_flow }
 import ./bay { Bay }
 import ./kite { Kite, Line, Strength }
+import ./score { Score, Ticks }
 import ./tub { Tub }
 
 // A bump at one meter per second jolts the bath by this much.
@@ -18,7 +19,7 @@ pub type Voyage {
   // How many ticks the kite has flown of its current figure eight.
   pub readonly kite_ticks: Int,
   pub readonly stage: Stage = :moored,
-  pub readonly ticks: Int where it >= 0 = 0,
+  pub readonly ticks: Ticks = 0,
   pub readonly line: Line = :slack,
   pub readonly tub: Tub = Tub {},
   pub readonly bath: Bath = Bath(),
@@ -32,6 +33,7 @@ pub fn Voyage.new(take bay: Bay, kite_ticks: Int = 0) -> Voyage { Voyage { bay, 
 pub fn Voyage.eights_flown(self) -> F64 { F64(@kite_ticks) / F64(@bay.ticks_per_eight) }
 pub fn Voyage.kite(self) -> Kite { Kite.after(@eights_flown()) }
 
+pub fn Voyage.score(self) -> Score { Score { ticks: @ticks, cups: @bath.remaining } }
 pub fn Voyage.would_tug_spill(self) -> Bool { @bath.would_spill(@kite().pull(:taut)) }
 
 // Plays one tick, with the line as the player is holding it.

@@ -12,6 +12,7 @@ pub const tub_radius = 1.3
 // In meters per second, per second.
 const hardest_acceleration = 13.0
 const speed_kept_each_tick = 0.978
+const speed_kept_while_scraping = 0.95
 const bounciness = 0.45
 
 pub data Tub { position: Vector = vec2(0.0, 0.0), velocity: Vector = vec2(0.0, 0.0) }
@@ -45,11 +46,12 @@ pub fn Tub.glide(self, bay: Bay) -> Glide {
   glide
 }
 
-// The tub keeps its speed along a shore. It can't be towed upwind, so it has to be able to slide
-// around whatever it hits.
+// The tub can't be towed upwind, so it has to be able to slide around whatever it hits. That's
+// slow, or else scraping along a shore would be as good as steering.
 fn Glide.bounce(edit self, outward: Vector, overlap: F64) {
   closing_speed = max(-@tub.velocity.dot(outward), 0.0)
   @tub.position += outward * overlap
   @tub.velocity += outward * (closing_speed * (1.0 + bounciness))
+  @tub.velocity *= speed_kept_while_scraping
   @impact = max(@impact, closing_speed)
 }

@@ -24,7 +24,7 @@ test "a gliding tub slows down, and keeps its direction" {
 test "it bounces back off an island" {
   glide = Tub { position: vec2(0.0, 13.65), velocity: vec2(0.0, 10.0) }.glide(one_island)
   expect glide.impact.is_near(9.78, 0.001)
-  expect glide.tub.position.y.is_near(13.7, 0.001) and glide.tub.velocity.y.is_near(-4.401, 0.001)
+  expect glide.tub.position.y.is_near(13.7, 0.001) and glide.tub.velocity.y.is_near(-4.181, 0.001)
 }
 
 test "the ropes keep it in the bay" {

@@ -6,7 +6,7 @@ import ./score { Score, Ticks }
 import ./tub { Tub }
 
 // A bump at one meter per second jolts the bath by this much.
-const flow_per_impact = 2600.0
+const flow_per_impact = 3200.0
 
 // Anything gentler is only the tub scraping along a shore.
 const gentlest_bump = 0.6

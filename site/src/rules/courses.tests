@@ -1,0 +1,108 @@
+import ./bay { half_width }
+import ./kite { Line }
+import ./tub { tub_radius }
+import ./voyage { Voyage }
+
+const tub_width = 2.0 * tub_radius
+
+test "no shore forms a pocket with another, or with a rope" {
+  islands = each(Course.all).bay().islands
+  for i, one in islands {
+    across = one.center.x.abs()
+    expect across >= half_width or across + one.radius + tub_width < half_width
+    for other in islands[..i] {
+      expect one.distance_to(other.center) - other.radius > tub_width
+    }
+  }
+}
+
+fn hold(edit voyage: Voyage, line: Line, ticks: Int) {
+  for _ in 0..ticks { _ = voyage.advance(line) }
+}
+
+fn is_afloat(voyage: Voyage) -> Bool {
+  place = voyage.tub.position
+  place.x.abs() < half_width
+    and voyage.bay.islands.all(shore => shore.distance_to(place) > tub_radius - 0.2)
+}
+
+test "however it's steered, the tub stays afloat and can still arrive" (
+  course: Course,
+  spells: [u8; 16],
+) {
+  var voyage = Voyage(course.bay())
+  for i, ticks in spells {
+    hold(edit voyage, if i % 2 == 0 { :slack } else { :taut }, ticks)
+    expect is_afloat(voyage)
+  }
+
+  while voyage.stage != :arrived and voyage.ticks < 12_000 {
+    hold(edit voyage, :taut, 10)
+    expect is_afloat(voyage)
+  }
+
+  expect voyage.stage == :arrived
+}
+
+// Searches for a good crossing, with hands no quicker than a person's: it changes the line at most
+// three times a second.
+fn well_played(course: Course) -> Score {
+  var hopefuls: List<Voyage> = [Voyage(course.bay()), Voyage(course.bay(), kite_ticks: 120)]
+  while hopefuls[0].stage != :arrived {
+    var tried = List<Voyage>()
+    for hopeful in hopefuls {
+      for line in Line.all {
+        var voyage = copy hopeful
+        hold(edit voyage, line, 20)
+        if voyage.stage != :moored { tried.push(voyage) }
+      }
+    }
+
+    hopefuls = best_in_each_lane(tried)
+  }
+
+  hopefuls[0].score()
+}
+
+fn best_in_each_lane(take voyages: List<Voyage>) -> List<Voyage> {
+  voyages.sort_by(voyage => -promise(voyage))
+  var lanes = Set<(Int, Line)>(), best = List<Voyage>()
+  for voyage in take voyages {
+    lane = (voyage.tub.position.x.to_int_clamped(), voyage.line)
+    if not lanes.has(lane) { best.push(voyage) }
+    lanes.add(lane)
+  }
+
+  best
+}
+
+fn promise(voyage: Voyage) -> Int {
+  reach = voyage.tub.position.y + voyage.tub.velocity.y * 0.7
+  (reach * 100.0).to_int_clamped() + voyage.score().points() * 25
+}
+
+fn never_letting_go(course: Course, kite_ticks: Int) -> Score {
+  var voyage = Voyage(course.bay(), kite_ticks: kite_ticks)
+  while voyage.stage != :arrived { _ = voyage.advance(:taut) }
+
+  voyage.score()
+}
+
+test "three ducks can be won on every course" {
+  course = each(Course.all)
+  expect course.ducks_for(well_played(course)) == 3
+}
+
+test "never letting go doesn't win three ducks" {
+  course = each(Course.all)
+  launch = course.bay().ticks_per_eight * each(0..24) / 24
+  expect course.ducks_for(never_letting_go(course, launch)) < 3
+}
+
+test "a score that's exactly the mark earns the duck" {
+  // Thirty seconds are worth 1,200 points.
+  ducks = [349, 350, 449, 450].map(cups => Course.morning.ducks_for(Score { ticks: 1800, cups }))
+  expect ducks == [1, 2, 2, 3]
+}
+
+expect Course.morning.next() == :narrows and Course.midnight.next() is none

@@ -1,0 +1,18 @@
+// The main picture, painted from the back to the front.
+import ../rules/courses { Course }
+import ../rules/voyage { Voyage }
+import ./brush { Brush }
+import ./camera { Camera }
+import ./scene { Scene }
+import ./sea { draw_ropes, draw_sea }
+import ./sky { draw_rain, draw_sky }
+import ./weather { weather_on }
+
+pub fn draw_picture(brush: Brush, course: Course, voyage: Voyage, seconds: F64) {
+  camera = Camera.following(voyage.tub.position, brush.width, brush.height)
+  scene = Scene { brush, camera, weather: weather_on(course), seconds }
+  draw_sky(scene)
+  draw_sea(scene)
+  draw_ropes(scene, voyage.bay)
+  if scene.weather.sky == :rainy { draw_rain(scene) }
+}

@@ -6,3 +6,12 @@ test "the sea fills the bottom of the window" with test_tabs {
   sea = tab.color_at(css("#bay"), 1270.0, 790.0)
   expect sea.a == 255 and sea.b > sea.g > sea.r
 }
+
+test "the first island's shore is drawn where the tub would hit it" with test_tabs {
+  tab = open_tab("/")
+  wait(100ms)
+
+  // The shore is 28 meters past the tub and 43 from the camera, so its row is 248 + 368 * 15 / 43.
+  (sand, water) = (tab.color_at(css("#bay"), 640.0, 373.0), tab.color_at(css("#bay"), 640.0, 380.0))
+  expect sand.r > sand.b and water.b > water.r
+}

@@ -3,6 +3,7 @@ import ../rules/courses { Course }
 import ../rules/voyage { Voyage }
 import ./brush { Brush }
 import ./camera { Camera }
+import ./land { draw_land, draw_shallows }
 import ./scene { Scene }
 import ./sea { draw_ropes, draw_sea }
 import ./sky { draw_rain, draw_sky }
@@ -13,6 +14,8 @@ pub fn draw_picture(brush: Brush, course: Course, voyage: Voyage, seconds: F64) 
   scene = Scene { brush, camera, weather: weather_on(course), seconds }
   draw_sky(scene)
   draw_sea(scene)
+  draw_shallows(scene, voyage.bay)
   draw_ropes(scene, voyage.bay)
+  draw_land(scene, voyage.bay)
   if scene.weather.sky == :rainy { draw_rain(scene) }
 }

@@ -9,11 +9,11 @@ pub data Scene { brush: Brush, camera: Camera, weather: Weather, seconds: F64 }
 
 // Draws a flat cutout that stands at a place on the bay. It's measured in meters, with its foot at
 // the origin, and y is negative above that.
-pub fn Scene.stand(self, place: Vector, up: F64, draw: fn()) {
+pub fn Scene.stand(self, place: Vector, up: F64, draw: fn(), size: F64 = 1.0) {
   // Things fade once the tub has passed them, or they'd hide it.
   opacity = 1.0 + @camera.ahead_of_tub(place) / 4.0
   @brush.faded(
     opacity,
-    () => @brush.placed(@camera.see(place, up: up), @camera.scale_at(place), draw),
+    () => @brush.placed(@camera.see(place, up: up), @camera.scale_at(place) * size, draw),
   )
 }

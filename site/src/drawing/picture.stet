@@ -4,18 +4,24 @@ import ../rules/voyage { Voyage }
 import ./brush { Brush }
 import ./camera { Camera }
 import ./land { draw_land, draw_shallows }
+import ./pose { Pose }
+import ./rigging { draw_aim, draw_kite, draw_line }
 import ./scene { Scene }
 import ./sea { draw_ropes, draw_sea }
 import ./sky { draw_rain, draw_sky }
 import ./weather { weather_on }
 
-pub fn draw_picture(brush: Brush, course: Course, voyage: Voyage, seconds: F64) {
-  camera = Camera.following(voyage.tub.position, brush.width, brush.height)
+pub fn draw_picture(brush: Brush, course: Course, voyage: Voyage, pose: Pose, seconds: F64) {
+  camera = Camera.following(pose.position, brush.width, brush.height)
   scene = Scene { brush, camera, weather: weather_on(course), seconds }
   draw_sky(scene)
   draw_sea(scene)
   draw_shallows(scene, voyage.bay)
   draw_ropes(scene, voyage.bay)
   draw_land(scene, voyage.bay)
+  if voyage.stage != :arrived { draw_aim(scene, pose, voyage.cue()) }
+
+  draw_line(scene, pose, camera.see(pose.position))
+  draw_kite(scene, pose)
   if scene.weather.sky == :rainy { draw_rain(scene) }
 }

@@ -4,7 +4,7 @@ import ./bay { Bay, Vector, half_width }
 import ./kite { Kite, share_of_full }
 
 pub const ticks_per_second = 60
-const tick_seconds = 1.0 / F64(ticks_per_second)
+pub const tick_seconds = 1.0 / F64(ticks_per_second)
 
 // For bumping into things, the tub is a circle.
 pub const tub_radius = 1.3

@@ -34,7 +34,18 @@ pub fn Voyage.eights_flown(self) -> F64 { F64(@kite_ticks) / F64(@bay.ticks_per_
 pub fn Voyage.kite(self) -> Kite { Kite.after(@eights_flown()) }
 
 pub fn Voyage.score(self) -> Score { Score { ticks: @ticks, cups: @bath.remaining } }
-pub fn Voyage.would_tug_spill(self) -> Bool { @bath.would_spill(@kite().pull(:taut)) }
+
+pub fn Voyage.meters_to_go(self) -> Int {
+  (@bay.length - @tub.position.y).ceil().to_int_clamped(low: 0)
+}
+
+// What the player is told about tugging now. It's risky if water would go overboard.
+pub type Cue = ready | risky | pulling
+
+pub fn Voyage.cue(self) -> Cue {
+  if @line == :taut { return :pulling }
+  if @bath.would_spill(@kite().pull(:taut)) { :risky } else { :ready }
+}
 
 // Plays one tick, with the line as the player is holding it.
 pub fn Voyage.advance(edit self, line: Line) -> Events {

@@ -33,7 +33,7 @@ test "the second pull spills or not by its timing" {
   var voyage = Voyage(open_water)
   hold(edit voyage, :taut, 20)
   hold(edit voyage, :slack, ticks_apart - 20)
-  expect voyage.would_tug_spill() == is_wet
+  expect voyage.cue() == if is_wet { :risky } else { :ready }
   hold(edit voyage, :taut, 200)
   expect (voyage.bath.spilled > 0) == is_wet
 }

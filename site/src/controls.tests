@@ -1,0 +1,49 @@
+import test_tabs { BrowserTab, css, wait }
+import ./helpers { hold_space, open_game, shown }
+
+with test_tabs
+
+fn is_pulling(tab: BrowserTab) -> Bool {
+  wait(200ms)
+  shown(tab, "#advice") == "Pulling"
+}
+
+test "the space bar pulls for as long as it's held" {
+  tab = open_game()
+  expect not is_pulling(tab)
+  tab.key_down("space")
+  tab.key_repeat("space")
+  expect is_pulling(tab)
+  tab.key_up("space")
+  expect not is_pulling(tab)
+}
+
+test "a press that's dragged off the button lets go when it ends" {
+  tab = open_game()
+  tab.hover(css(".tug button"))
+  tab.pointer_down()
+  tab.point_at(css("#bay"), 1240.0, 40.0)
+  expect is_pulling(tab)
+  tab.pointer_up()
+  expect not is_pulling(tab)
+}
+
+test "either of two fingers holds the line, and an interrupted touch lets go" {
+  tab = open_game()
+  tab.finger_down(css("#bay"), 600.0, 300.0)
+  tab.finger_down(css("#bay"), 700.0, 300.0, finger: 2)
+  tab.finger_up()
+  expect is_pulling(tab)
+  tab.cancel_touch()
+  expect not is_pulling(tab)
+}
+
+test "the tub stops after the line is let go, and the clock runs on" {
+  tab = open_game()
+  hold_space(tab, 1s)
+  wait(5s)
+  stopped_at = shown(tab, "#to-go")
+  wait(3s)
+  expect stopped_at == "136 m" and shown(tab, "#to-go") == stopped_at
+  expect shown(tab, "#time") == "9.0 s"
+}

@@ -1,0 +1,92 @@
+// The kite, its line, and the arrows on the water that show which way it would pull.
+import math { pi }
+import vectors { vec2 }
+import ../rules/bay { Vector }
+import ../rules/kite { Kite, share_of_full }
+import ../rules/tub { toward }
+import ../rules/voyage { Cue }
+import ./brush { Point, curve }
+import ./pose { Pose }
+import ./props { bunting_colors }
+import ./scene { Scene }
+
+// The place on the bay that's under the kite. A narrow picture gets a shorter line, to fit.
+fn under_kite(scene: Scene, pose: Pose, kite: Kite) -> Vector {
+  pose.position + toward(kite) * min(12.0, 0.48 * scene.brush.width / scene.camera.zoom)
+}
+
+// Where the kite was in the picture, this share of a figure eight ago.
+fn kite_point(scene: Scene, pose: Pose, ago: F64) -> Point {
+  kite = Kite.after(pose.eights_flown - ago)
+  x = scene.camera.see(under_kite(scene, pose, kite)).x
+  vec2(x, scene.camera.horizon * (0.66 - 0.17 * kite.lift))
+}
+
+pub fn draw_line(scene: Scene, pose: Pose, hands: Point) {
+  kite = kite_point(scene, pose, 0.0)
+  droop = vec2(1.1 * (scene.seconds * 1.7).sin(), 3.6) * scene.camera.zoom * (1.0 - pose.tension)
+  string = curve(hands, hands.mix(kite, 0.5) + droop, kite)
+  scene.brush.faded(pose.tension, () => scene.brush.line("#ffc93c88", 5.0, string))
+  scene.brush.faded(
+    0.7 + pose.tension,
+    () => scene.brush.line("#ffffff", 1.3 + pose.tension, string),
+  )
+}
+
+pub fn draw_kite(scene: Scene, pose: Pose) {
+  Scene { brush, camera, .. } = scene
+  for i in 0..72 {
+    dot = kite_point(scene, pose, pose.eights_flown - F64(i) / 72.0)
+    brush.disc("#ffffff99", dot.x, dot.y, 1.6)
+  }
+
+  draw_tail(scene, pose)
+  at = kite_point(scene, pose, 0.0)
+  travel = at - kite_point(scene, pose, 0.02)
+  brush.placed(at, camera.zoom * 0.85, turn: travel.y.atan2(travel.x), () => {
+    corners = [vec2(0.65, 0.0), vec2(0.0, 0.68), vec2(-1.1, 0.0), vec2(0.0, -0.68), vec2(0.65, 0.0)]
+    for i in 0..4 {
+      color = if i % 2 == 0 { "#e8402f" } else { "#ffc93c" }
+      brush.shape(color, [vec2(0.0, 0.0), corners[i], corners[i + 1]])
+    }
+
+    brush.line("#ffffff", 0.06, corners)
+  })
+}
+
+fn draw_tail(scene: Scene, pose: Pose) {
+  Scene { brush, camera, seconds, .. } = scene
+  tail = List.filled_by(25, i => {
+    flutter = (seconds * 11.0 - F64(i) * 0.6).sin() * F64(i) * 0.007 * camera.zoom
+    kite_point(scene, pose, F64(i) * 0.004) + vec2(0.0, flutter)
+  })
+
+  brush.line("#ffffff", 1.5, tail)
+  bow = [vec2(-1.0, -0.6), vec2(1.0, 0.6), vec2(1.0, -0.6), vec2(-1.0, 0.6)]
+  for i, color in bunting_colors {
+    brush.placed(tail[9 + i * 5], camera.zoom * 0.19, turn: pi / 2.0, () => brush.shape(color, bow))
+  }
+}
+
+table cue_color(cue: Cue) -> Str {
+  :ready   => "#ffffff"
+  :risky   => "#ff4d3d"
+  :pulling => "#ffc93c"
+}
+
+// The row of arrows is longer when the kite would pull harder. They turn to crosses while a tug
+// would spill, so that the warning doesn't rest on color alone.
+pub fn draw_aim(scene: Scene, pose: Pose, cue: Cue) {
+  Scene { brush, camera, .. } = scene
+  ahead = toward(pose.kite())
+  side = ahead.perpendicular() * 0.5
+  spacing = 1.9 * share_of_full(pose.kite().pull(:taut))
+  for i in 0..4 {
+    tip = pose.position + ahead * (1.7 + spacing * (F64(i) + 1.5))
+    width = camera.scale_at(tip) * 0.15
+    for barb in if cue == :risky { [-0.35, 0.35][..] } else { [-0.6][..] } {
+      marks = [tip + ahead * barb - side, tip, tip + ahead * barb + side]
+      brush.line(cue_color(cue), width, marks.map(place => camera.see(place)))
+    }
+  }
+}

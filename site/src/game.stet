@@ -1,0 +1,50 @@
+// The crossing that's being played, and the loop that runs it.
+import ./drawing/pose { Pose }
+import ./rules/courses { Course }
+import ./rules/grip { Grip, Holder }
+import ./rules/tub { tick_seconds }
+import ./rules/voyage { Voyage }
+
+// After a longer gap between frames, the game slows down instead of jumping ahead.
+const longest_frame_seconds = 0.25
+
+pub var course = Course.morning
+pub var voyage = Voyage(Course.morning.bay())
+pub var pose = Pose {}
+pub var seconds_shown = 0.0
+var grip = Grip()
+var unplayed_seconds = 0.0
+
+pub live cue = @voyage.cue()
+
+pub fn press(holder: Holder) { @grip.press(holder) }
+pub fn release(holder: Holder) { @grip.release(holder) }
+
+task play {
+  var last_frame = await Window.next_frame()
+  loop {
+    now = await Window.next_frame()
+    play_frame(min((now - last_frame) / 1000.0, longest_frame_seconds))
+    last_frame = now
+  }
+}
+
+// The rules run in ticks of one length, so a crossing plays the same at any frame rate.
+fn play_frame(seconds: F64) {
+  @seconds_shown += seconds
+  @unplayed_seconds += seconds
+  while @unplayed_seconds >= tick_seconds {
+    @unplayed_seconds -= tick_seconds
+    _ = @voyage.advance(@grip.next_line())
+  }
+
+  @pose.follow(@voyage, seconds, @unplayed_seconds)
+}
+
+// A key that's let go in another window is never reported.
+task let_go_when_away {
+  loop {
+    await Window.wait_for(["blur"])
+    @grip = Grip()
+  }
+}

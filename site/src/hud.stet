@@ -1,0 +1,27 @@
+// What's shown over the bay during a crossing.
+import ./controls { TugArea }
+import ./game
+import ./rules/score { clock_text }
+import ./rules/voyage { Cue }
+
+pub view Progress() {
+  <dl class="panel figures progress">
+    <div><dt>"Time"</dt><dd id="time">{clock_text(game.voyage.ticks)}</dd></div>
+    <div><dt>"To go"</dt><dd id="to-go">"{game.voyage.meters_to_go()} m"</dd></div>
+  </dl>
+}
+
+table advice(cue: Cue) -> Str {
+  :ready   => "Safe to tug"
+  :risky   => "Wait, it’ll spill"
+  :pulling => "Pulling"
+}
+
+pub view TugButton() {
+  <TugArea class="tug">
+    <button class="plain cue-{game.cue.name}" aria-keyshortcuts="Space">
+      <strong>"Hold to pull"</strong>
+      <span id="advice">{advice(game.cue)}</span>
+    </button>
+  </TugArea>
+}

@@ -15,3 +15,13 @@ test "the first island's shore is drawn where the tub would hit it" with test_ta
   (sand, water) = (tab.color_at(css("#bay"), 640.0, 373.0), tab.color_at(css("#bay"), 640.0, 380.0))
   expect sand.r > sand.b and water.b > water.r
 }
+
+test "the kite is drawn on the side that it pulls toward" with test_tabs {
+  tab = open_tab("/")
+
+  // A quarter of the way round, it's 70 degrees to the right, which is 443 pixels from the middle.
+  wait(1050ms)
+  (left, right) =
+    (tab.color_at(css("#bay"), 205.0, 174.0), tab.color_at(css("#bay"), 1075.0, 174.0))
+  expect right.r > 220 and right.b < 70 and left.b > 150
+}

@@ -1,6 +1,8 @@
 // The main picture, painted from the back to the front.
 import ../rules/courses { Course }
 import ../rules/voyage { Voyage }
+import ../rules/score { warmth }
+import ./bathtub { Bathtub }
 import ./brush { Brush }
 import ./camera { Camera }
 import ./land { draw_land, draw_shallows }
@@ -21,7 +23,8 @@ pub fn draw_picture(brush: Brush, course: Course, voyage: Voyage, pose: Pose, se
   draw_land(scene, voyage.bay)
   if voyage.stage != :arrived { draw_aim(scene, pose, voyage.cue()) }
 
-  draw_line(scene, pose, camera.see(pose.position))
+  tub = Bathtub { scene, pose, bath: voyage.bath }
+  tub.draw(warmth(voyage.ticks), hands => draw_line(scene, pose, hands))
   draw_kite(scene, pose)
   if scene.weather.sky == :rainy { draw_rain(scene) }
 }

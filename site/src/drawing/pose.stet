@@ -16,6 +16,7 @@ pub data Pose {
 }
 
 pub fn Pose.kite(self) -> Kite { Kite.after(@eights_flown) }
+pub fn Pose.ahead(self) -> Vector { vec2(@heading.sin(), @heading.cos()) }
 
 pub fn Pose.follow(edit self, voyage: Voyage, seconds: F64, since_tick: F64) {
   velocity = voyage.tub.velocity

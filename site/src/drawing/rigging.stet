@@ -37,7 +37,8 @@ pub fn draw_kite(scene: Scene, pose: Pose) {
   Scene { brush, camera, .. } = scene
   for i in 0..72 {
     dot = kite_point(scene, pose, pose.eights_flown - F64(i) / 72.0)
-    brush.disc("#ffffff99", dot.x, dot.y, 1.6)
+    brush.disc("#17375330", dot.x, dot.y, 3.0)
+    brush.disc("#ffffffcc", dot.x, dot.y, 1.7)
   }
 
   draw_tail(scene, pose)
@@ -79,12 +80,12 @@ table cue_color(cue: Cue) -> Str {
 pub fn draw_aim(scene: Scene, pose: Pose, cue: Cue) {
   Scene { brush, camera, .. } = scene
   ahead = toward(pose.kite())
-  side = ahead.perpendicular() * 0.5
-  spacing = 1.9 * share_of_full(pose.kite().pull(:taut))
+  side = ahead.perpendicular() * 0.7
+  spacing = 2.1 * share_of_full(pose.kite().pull(:taut))
   for i in 0..4 {
-    tip = pose.position + ahead * (1.7 + spacing * (F64(i) + 1.5))
-    width = camera.scale_at(tip) * 0.15
-    for barb in if cue == :risky { [-0.35, 0.35][..] } else { [-0.6][..] } {
+    tip = pose.position + ahead * (3.2 + spacing * (F64(i) + 1.5))
+    width = camera.scale_at(tip) * 0.18
+    for barb in if cue == :risky { [-0.45, 0.45][..] } else { [-0.9][..] } {
       marks = [tip + ahead * barb - side, tip, tip + ahead * barb + side]
       brush.line(cue_color(cue), width, marks.map(place => camera.see(place)))
     }

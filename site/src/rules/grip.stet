@@ -7,7 +7,7 @@ pub type Grip { holders: Set<Holder> = Set(), has_unplayed_press: Bool = false }
 
 pub fn Grip.new() -> Grip { Grip {} }
 
-pub fn Grip.press(edit self, take holder: Holder) {
+pub fn Grip.press(edit self, holder: Holder) {
   @holders.add(holder)
   @has_unplayed_press = true
 }

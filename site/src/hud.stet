@@ -1,4 +1,5 @@
 // What's shown over the bay during a crossing.
+import ./canvases { Painting }
 import ./controls { TugArea }
 import ./game
 import ./rules/score { clock_text }
@@ -9,6 +10,16 @@ pub view Progress() {
     <div><dt>"Time"</dt><dd id="time">{clock_text(game.voyage.ticks)}</dd></div>
     <div><dt>"To go"</dt><dd id="to-go">"{game.voyage.meters_to_go()} m"</dd></div>
   </dl>
+}
+
+pub view BathGauge() {
+  <section class="panel gauge" aria-label="The bath">
+    <Painting subject={:cutaway}/>
+    <dl class="figures">
+      <div><dt>"Cups left"</dt><dd id="remaining">{game.voyage.bath.remaining}</dd></div>
+      <div><dt>"Spilled"</dt><dd id="spilled">{game.voyage.bath.spilled}</dd></div>
+    </dl>
+  </section>
 }
 
 table advice(cue: Cue) -> Str {

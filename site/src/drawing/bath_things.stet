@@ -21,7 +21,14 @@ pub fn draw_duck(brush: Brush, at: Point, size: F64, turn: F64) {
 }
 
 // Three wisps rise from around `at`, and thin out as the bath cools.
-pub fn draw_steam(brush: Brush, at: Point, size: F64, warmth: F64, seconds: F64) {
+pub fn draw_steam(
+  brush: Brush,
+  at: Point,
+  size: F64,
+  warmth: F64,
+  seconds: F64,
+  color: Str = porcelain,
+) {
   brush.placed(at, size, () => {
     for x in [-0.7, 0.0, 0.7] {
       age = (seconds * 0.4 + x / 2.1).floor_mod(1.0)
@@ -29,7 +36,7 @@ pub fn draw_steam(brush: Brush, at: Point, size: F64, warmth: F64, seconds: F64)
       waist = foot + rise * 2.0
       wisp = curve(foot, foot + rise + sway, waist)
         + curve(waist, waist + rise - sway, waist + rise * 2.0)
-      brush.faded(3.0 * age * (1.0 - age) * warmth, () => brush.line(porcelain, 0.09, wisp))
+      brush.faded(3.0 * age * (1.0 - age) * warmth, () => brush.line(color, 0.09, wisp))
     }
   })
 }

@@ -1,0 +1,31 @@
+// The page's canvases, each of which is painted afresh in every frame.
+import browser
+import ./drawing/brush { Brush }
+import ./drawing/cutaway { draw_cutaway }
+import ./drawing/picture { draw_picture }
+import ./game
+
+pub table Subject | description: Str {
+  bay             | "A bathtub on a bay full of islands, with a kite looping ahead of it"
+  cutaway         | "The bathwater from the side"
+}
+
+pub view Painting(subject: Subject) {
+  <canvas
+    id={subject.name}
+    role="img"
+    aria-label={subject.description}
+    on.mount={await keep_painted(element, subject)}
+  ></canvas>
+}
+
+fn keep_painted(canvas: HTMLCanvasElement, subject: Subject) {
+  loop {
+    _ = await Window.next_frame()
+    brush = Brush.for_canvas(canvas) else continue
+    match subject {
+      :bay => draw_picture(brush, game.course, game.voyage, game.pose, game.seconds_shown)
+      :cutaway => draw_cutaway(brush, game.voyage, game.pose, game.seconds_shown)
+    }
+  }
+}

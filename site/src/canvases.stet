@@ -3,6 +3,7 @@ import browser
 import ./drawing/brush { Brush }
 import ./drawing/cutaway { draw_cutaway }
 import ./drawing/picture { draw_picture }
+import ./drawing/frame { Frame }
 import ./game
 
 pub table Subject | description: Str {
@@ -23,9 +24,17 @@ fn keep_painted(canvas: HTMLCanvasElement, subject: Subject) {
   loop {
     _ = await Window.next_frame()
     brush = Brush.for_canvas(canvas) else continue
+    frame = Frame {
+      course: game.course,
+      voyage: game.voyage,
+      pose: game.pose,
+      splashes: game.splashes,
+      seconds: game.seconds_shown,
+    }
+
     match subject {
-      :bay => draw_picture(brush, game.course, game.voyage, game.pose, game.seconds_shown)
-      :cutaway => draw_cutaway(brush, game.voyage, game.pose, game.seconds_shown)
+      :bay => draw_picture(brush, frame)
+      :cutaway => draw_cutaway(brush, frame)
     }
   }
 }

@@ -1,5 +1,6 @@
 // The crossing that's being played, and the loop that runs it.
 import ./drawing/pose { Pose }
+import ./drawing/splashes { Splashes }
 import ./rules/courses { Course }
 import ./rules/grip { Grip, Holder }
 import ./rules/tub { tick_seconds }
@@ -11,6 +12,7 @@ const longest_frame_seconds = 0.25
 pub var course = Course.morning
 pub var voyage = Voyage(Course.morning.bay())
 pub var pose = Pose {}
+pub var splashes = Splashes {}
 pub var seconds_shown = 0.0
 var grip = Grip()
 var unplayed_seconds = 0.0
@@ -35,10 +37,15 @@ fn play_frame(seconds: F64) {
   @unplayed_seconds += seconds
   while @unplayed_seconds >= tick_seconds {
     @unplayed_seconds -= tick_seconds
-    _ = @voyage.advance(@grip.next_line())
+    play_tick()
   }
 
   @pose.follow(@voyage, seconds, @unplayed_seconds)
+}
+
+fn play_tick() {
+  events = @voyage.advance(@grip.next_line())
+  @splashes.advance(@voyage, events, @pose.ahead())
 }
 
 // A key that's let go in another window is never reported.

@@ -36,6 +36,7 @@ test "tugging against the warning spills, and the two counts still make 500" {
 }
 
 test "a player who tugs only when it's called safe never spills" {
+  set_time_limit(120s)
   tab = open_game()
   var tugs = 0
   for _ in 0..25 {

@@ -88,6 +88,16 @@ pub fn Brush.box(self, color: Str, x: F64, y: F64, width: F64, height: F64) {
   @pen.fill_rect(x, y, width, height)
 }
 
+pub fn Brush.label(self, color: Str, at: Point, size: F64, text: Str) {
+  @pen.font = "800 {size.to_fixed(0)}px system-ui, sans-serif"
+  @pen.text_align = :center
+  @pen.stroke_style = "#ffffff"
+  @pen.line_width = size * 0.25
+  @pen.stroke_text(text, at.x, at.y)
+  @pen.fill_style = color
+  @pen.fill_text(text, at.x, at.y)
+}
+
 // A light that fades out to its edge. The color has to be six hex digits.
 pub fn Brush.glow(self, color: Str, x: F64, y: F64, radius: F64) {
   light = @pen.create_radial_gradient(x, y, 0, x, y, radius)

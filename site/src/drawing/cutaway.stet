@@ -9,7 +9,8 @@ import ./bath_things {
   bathwater, brass, draw_duck, draw_steam, enamel, porcelain, shower_cap, skin,
 }
 import ./brush { Brush, Point, curve }
-import ./pose { Pose }
+import ./frame { Frame }
+import ./splashes { Slop }
 
 const head_x = 44.0
 const taps_x = 256.0
@@ -17,14 +18,17 @@ const rim_y = 62.0
 const bottom_y = 142.0
 const ink = "#173753"
 
-pub fn draw_cutaway(brush: Brush, voyage: Voyage, pose: Pose, seconds: F64) {
+pub fn draw_cutaway(brush: Brush, frame: Frame) {
+  Frame { voyage, pose, splashes, seconds, .. } = frame
   bath = voyage.bath
   brush.placed(vec2(0.0, 0.0), brush.width / 300.0, () => {
     brush.shape("#e9f0f3", basin())
     draw_steam(brush, vec2(180.0, 56.0), 28.0, warmth(voyage.ticks), seconds, color: "#a9bfcc")
-    draw_bather(brush, pose.tension, mood(voyage))
+    draw_bather(brush, pose.tension, mood(voyage, splashes.slop))
     brush.inside(basin(), () => draw_water(brush, bath))
     draw_shell(brush)
+    if splashes.slop is some(slop) { draw_slop(brush, slop) }
+
     slope = surface(bath, 0.8) - surface(bath, 0.7)
     draw_duck(brush, surface(bath, 0.75), 26.0, slope.y.atan2(slope.x))
   })
@@ -43,7 +47,7 @@ fn surface(bath: Bath, share: F64) -> Point {
 
 fn draw_water(brush: Brush, bath: Bath) {
   top = List.filled_by(21, i => surface(bath, F64(i) / 20.0))
-  brush.shape("{bathwater}d8", top + [vec2(taps_x, 300.0), vec2(head_x, 300.0)])
+  brush.shape("{bathwater}b8", top + [vec2(taps_x, 300.0), vec2(head_x, 300.0)])
   brush.line("#1f9fc0", 2.0, top)
   for (i, radius) in [(3, 5.0), (4, 7.5), (5, 6.0), (6, 8.0), (7, 5.0), (12, 4.0)] {
     brush.disc(porcelain, top[i].x, top[i].y, radius)
@@ -62,10 +66,22 @@ fn draw_shell(brush: Brush) {
   brush.line(enamel, 7.0, [vec2(taps_x, rim_y), vec2(taps_x + 8.0, rim_y)])
 }
 
+// A stream pours over the rim, and falls away once the wave has passed.
+fn draw_slop(brush: Brush, slop: Slop) {
+  (lip, outward) = if slop.end == :head { (head_x, -1.0) } else { (taps_x, 1.0) }
+  stream = curve(
+    vec2(lip - 6.0 * outward, rim_y),
+    vec2(lip + 26.0 * outward, 26.0),
+    vec2(lip + 32.0 * outward, 152.0),
+  )
+  fallen = (slop.age * 30.0).to_int_clamped(0, stream.size)
+  brush.line(bathwater, min(4.0 + F64(slop.cups) * 0.4, 14.0), stream[fallen..])
+}
+
 type Mood = content | alarmed | cold
 
-fn mood(voyage: Voyage) -> Mood {
-  if voyage.bath.would_spill(0) { return :alarmed }
+fn mood(voyage: Voyage, latest: Slop?) -> Mood {
+  if voyage.bath.would_spill(0) or (latest is some(slop) and slop.age < 1.0) { return :alarmed }
   if warmth(voyage.ticks) == 0.0 { :cold } else { :content }
 }
 

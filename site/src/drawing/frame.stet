@@ -1,0 +1,13 @@
+import ../rules/courses { Course }
+import ../rules/voyage { Voyage }
+import ./pose { Pose }
+import ./splashes { Splashes }
+
+// All that the pictures show at one moment.
+pub data Frame {
+  course: Course,
+  voyage: read Voyage,
+  pose: Pose,
+  splashes: read Splashes,
+  seconds: F64,
+}

@@ -72,6 +72,12 @@ pub fn Brush.line(self, color: Str, width: F64, points: [Point]) {
   @pen.stroke()
 }
 
+pub fn Brush.dotted_line(self, color: Str, width: F64, points: [Point]) {
+  @pen.set_line_dash([0.0, width * 4.0])
+  @line(color, width, points)
+  @pen.set_line_dash(List<F64>())
+}
+
 pub fn Brush.oval(self, color: Str, x: F64, y: F64, half_width: F64, half_height: F64) {
   @pen.begin_path()
   @pen.ellipse(x, y, half_width, half_height, 0, 0, tau)
@@ -118,9 +124,9 @@ pub fn Brush.wash(self, upper: Str, lower: Str, top: F64, bottom: F64) {
 }
 
 // Points along an arc from one end to the other, which bends toward `bend`.
-pub fn curve(from: Point, bend: Point, to: Point) -> List<Point> {
-  List.filled_by(13, i => {
-    share = F64(i) / 12.0
+pub fn curve(from: Point, bend: Point, to: Point, steps: Int = 12) -> List<Point> {
+  List.filled_by(steps + 1, i => {
+    share = F64(i) / F64(steps)
     from.mix(bend, share).mix(bend.mix(to, share), share)
   })
 }

@@ -69,9 +69,9 @@ fn props_on(island: Island) -> List<Prop> {
 }
 
 fn seafront(shore: F64) -> List<Prop> {
-  List.filled_by(33, i => Prop {
+  List.filled_by(17, i => Prop {
     kind: if i % 3 == 0 { :palms } else { :huts },
-    place: vec2(F64(i - 16) * 4.2, shore + 8.0 + 2.0 * scatter(F64(i))),
+    place: vec2(F64(i - 8) * 4.6, shore + 8.0 + 2.0 * scatter(F64(i))),
     up: 0.0,
     size: 1.4,
   })

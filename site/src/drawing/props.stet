@@ -1,7 +1,7 @@
 // The trees, rocks and buildings that stand on land, each drawn as a flat cutout.
 import vectors { vec2 }
 import ../rules/bay { Scenery, Vector }
-import ./brush { around, curve, scatter }
+import ./brush { Point, around, curve, scatter }
 import ./scene { Scene }
 
 pub const bunting_colors = ["#f2654f", "#ffc93c", "#3aa6d0", "#f58fb0"]
@@ -24,11 +24,14 @@ fn draw_palm(scene: Scene, quirk: F64) {
   crown = vec2(quirk * 1.6 - 0.8, -3.0)
   brush.oval("#00000018", crown.x, 0.1, 1.1, 0.25)
   brush.line("#8f6a4e", 0.24, curve(vec2(0.0, 0.0), vec2(0.0, -1.8), crown))
+  var fronds = List<Point>()
   for angle in [-3.5, -2.85, -2.05, -1.1, -0.3, 0.35] {
     tip = crown + around(angle + 0.07 * (seconds * 2.0 + quirk * 9.0).sin()).times(vec2(1.6, 1.1))
     middle = crown.mix(tip, 0.5)
-    brush.shape(weather.leaves, curve(crown, middle - vec2(0.0, 0.95), tip))
+    fronds.extend(curve(crown, middle - vec2(0.0, 0.95), tip, steps: 6))
   }
+
+  brush.shape(weather.leaves, fronds)
 }
 
 fn draw_pine(scene: Scene) {

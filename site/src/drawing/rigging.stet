@@ -35,11 +35,8 @@ pub fn draw_line(scene: Scene, pose: Pose, hands: Point) {
 
 pub fn draw_kite(scene: Scene, pose: Pose) {
   Scene { brush, camera, .. } = scene
-  for i in 0..72 {
-    dot = kite_point(scene, pose, pose.eights_flown - F64(i) / 72.0)
-    brush.disc("#17375330", dot.x, dot.y, 3.0)
-    brush.disc("#ffffffcc", dot.x, dot.y, 1.7)
-  }
+  path = List.filled_by(73, i => kite_point(scene, pose, pose.eights_flown - F64(i) / 72.0))
+  brush.dotted_line(if scene.weather.sky == :fair { "#17375338" } else { "#ffffff55" }, 3.0, path)
 
   draw_tail(scene, pose)
   at = kite_point(scene, pose, 0.0)

@@ -10,10 +10,9 @@ pub data Scene { brush: Brush, camera: Camera, weather: Weather, seconds: F64 }
 // Draws a flat cutout that stands at a place on the bay. It's measured in meters, with its foot at
 // the origin, and y is negative above that.
 pub fn Scene.stand(self, place: Vector, up: F64, draw: fn(), size: F64 = 1.0) {
+  (at, scale) = (@camera.see(place, up: up), @camera.scale_at(place) * size)
+
   // Things fade once the tub has passed them, or they'd hide it.
   opacity = 1.0 + @camera.ahead_of_tub(place) / 4.0
-  @brush.faded(
-    opacity,
-    () => @brush.placed(@camera.see(place, up: up), @camera.scale_at(place) * size, draw),
-  )
+  @brush.faded(opacity, () => @brush.placed(at, scale, draw))
 }

@@ -12,8 +12,8 @@ pub fn draw_sea(scene: Scene) {
   brush.wash(weather.far_sea, weather.near_sea, camera.horizon, brush.height)
   draw_glitter(scene)
   nearest_row = (camera.place.y / wave_spacing).floor() + 2.0
-  for i in 0..18 {
-    brush.faded(0.42 - F64(i) * 0.022, () => draw_waves(scene, nearest_row + F64(i)))
+  for i in 0..12 {
+    brush.faded(0.42 - F64(i) * 0.033, () => draw_waves(scene, nearest_row + F64(i)))
   }
 }
 

@@ -9,6 +9,7 @@
   --red: #cf3324;
   --edge: clamp(8px, 2.2vmin, 20px);
   --radius: 12px;
+  --font-size: 15px;
   --font-heading: "Cooper Black", "Bookman Old Style", Georgia, serif;
 }
 
@@ -66,3 +67,66 @@ canvas { display: block }
 .gauge { left: var(--edge); bottom: calc(var(--edge) + 2px); width: clamp(170px, 40vmin, 380px); overflow: hidden; pointer-events: none }
 .gauge .figures { justify-content: space-evenly; gap: 0; padding-bottom: 8px; text-align: center }
 #cutaway { width: 100%; aspect-ratio: 300 / 160 }
+
+/* The first screen */
+
+.title {
+  position: absolute;
+  top: var(--edge);
+  left: 50%;
+  width: max-content;
+  translate: -50%;
+  text-align: center;
+  pointer-events: none;
+}
+
+.title h1 {
+  color: var(--cream);
+  font-size: clamp(1.3rem, min(7vh, 6.6vw), 4.5rem);
+  font-weight: 800;
+  line-height: 1.05;
+  paint-order: stroke;
+  -webkit-text-stroke: 0.17em var(--ink);
+  filter: drop-shadow(0 0.06em 0 var(--ink));
+}
+
+.title p {
+  width: fit-content;
+  margin: 6px auto 0;
+  padding: 1px 12px;
+  border-radius: 99px;
+  background: var(--ink);
+  color: var(--cream);
+}
+
+.how-to { display: grid; gap: 6px; margin: 0; padding: 0; list-style: none; line-height: 1.35 }
+.how-to li { margin: 0 }
+.how-to b { color: var(--red) }
+
+.lesson { right: var(--edge); bottom: calc(var(--edge) + 116px); width: 280px; padding: 14px 18px; pointer-events: none }
+
+.courses { left: var(--edge); bottom: calc(var(--edge) + 2px); width: 330px; padding: 14px 16px }
+.courses [role="tablist"] { display: flex; gap: 5px; margin: 0; border: 0; box-shadow: none; overflow: visible }
+.courses [role="tabpanel"] { margin: 0; padding: 10px 0 0 }
+.courses h2 { font-size: 1.35rem; font-weight: 800 }
+.courses p { margin: 2px 0 0 }
+.blurb { min-height: 2lh }
+
+.courses [role="tab"] {
+  display: grid;
+  flex: 1;
+  place-items: center;
+  gap: 0;
+  min-width: 0;
+  min-height: 46px;
+  padding: 3px 0;
+  border: 0;
+  border-radius: 10px;
+  background: #17375314;
+  box-shadow: none;
+  color: var(--ink);
+  font-size: 1.05rem;
+  font-weight: 800;
+}
+
+.courses [role="tab"][aria-selected="true"] { background: var(--ink); color: var(--cream) }

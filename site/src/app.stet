@@ -1,12 +1,20 @@
 import ./canvases { Painting }
 import ./controls { TugArea }
+import ./game
+import ./harbor
 import ./hud
 
 view Page() {
   <main class="light" on.keydown={controls.key_down(event)} on.keyup={controls.key_up(event)}>
     <TugArea class="bay"><Painting subject={:bay}/></TugArea>
-    <hud.Progress/>
-    <hud.BathGauge/>
+    if game.stage == :moored {
+      <harbor.Title/>
+      <harbor.CoursePicker/>
+      <section class="panel lesson" aria-label="How to play"><harbor.HowToPlay/></section>
+    } else {
+      <hud.Progress/>
+      <hud.BathGauge/>
+    }
     <hud.TugButton/>
   </main>
 }

@@ -17,7 +17,17 @@ pub var seconds_shown = 0.0
 var grip = Grip()
 var unplayed_seconds = 0.0
 
+pub live stage = @voyage.stage
 pub live cue = @voyage.cue()
+
+// Abandons any crossing, and waits at the start of this course with a full bath.
+pub fn moor_at(chosen: Course) {
+  @course = chosen
+  @voyage = Voyage(chosen.bay())
+  @pose = Pose {}
+  @splashes = Splashes {}
+  @grip = Grip()
+}
 
 pub fn press(holder: Holder) { @grip.press(holder) }
 pub fn release(holder: Holder) { @grip.release(holder) }

@@ -1,0 +1,39 @@
+// What's shown while the tub is moored: the title, how to play, and the choice of course.
+import widgets/tabs
+import ./game
+import ./rules/courses { Course, describe }
+
+pub view Title() {
+  <hgroup class="title">
+    <h1>"Bathtub Across the Bay"</h1>
+    <p>"Get there quickly, and bring the bath with you."</p>
+  </hgroup>
+}
+
+pub view HowToPlay() {
+  <ul class="how-to">
+    <li><b>"Hold"</b>" Space or the screen to be pulled toward the kite."</li>
+    <li><b>"Steer"</b>" by letting go while the kite is on the wrong side."</li>
+    <li><b>"Wait"</b>" while the arrows are red crosses, or your tug will spill the bath."</li>
+  </ul>
+}
+
+pub view CoursePicker() {
+  <section class="panel courses" aria-label="Choose a crossing">
+    <tabs.Tabs
+      id="courses"
+      aria-label="Crossings"
+      items={Course.all}
+      selected={game.course}
+      on.select={game.moor_at(value)}
+    >
+      view label(course) {
+        "{Int(course) + 1}"<span class="sr-only">" {course.title}"</span>
+      }
+    </tabs.Tabs>
+    <tabs.Panel id="courses">
+      <h2>{game.course.title}</h2>
+      <p class="blurb">{describe(game.course)}</p>
+    </tabs.Panel>
+  </section>
+}

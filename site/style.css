@@ -130,3 +130,16 @@ canvas { display: block }
 }
 
 .courses [role="tab"][aria-selected="true"] { background: var(--ink); color: var(--cream) }
+
+/* The toolbar and the dialogs */
+
+.toolbar { top: var(--edge); right: var(--edge); display: flex; padding: 4px }
+.toolbar button { width: 40px; height: 40px; border-radius: 14px; color: var(--ink) }
+.toolbar svg { width: 20px; height: 20px }
+
+dialog { width: min(26rem, 100vw - 24px); border: 0; border-radius: 24px; background: var(--cream); color: var(--ink) }
+dialog::backdrop { background: #0b2a4455; backdrop-filter: none }
+dialog h2 { font-size: 1.7rem; font-weight: 800 }
+dialog p { color: inherit }
+dialog footer { display: flex; gap: 8px }
+dialog footer button { flex: 1; min-height: 44px }

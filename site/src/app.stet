@@ -3,6 +3,7 @@ import ./controls { TugArea }
 import ./game
 import ./harbor
 import ./hud
+import ./toolbar { PauseDialog, Toolbar }
 
 view Page() {
   <main class="light" on.keydown={controls.key_down(event)} on.keyup={controls.key_up(event)}>
@@ -16,5 +17,7 @@ view Page() {
       <hud.BathGauge/>
     }
     <hud.TugButton/>
+    <Toolbar/>
+    if game.is_paused { <PauseDialog/> }
   </main>
 }

@@ -47,3 +47,12 @@ test "the tub stops after the line is let go, and the clock runs on" {
   expect stopped_at == "136 m" and shown(tab, "#to-go") == stopped_at
   expect shown(tab, "#time") == "9.0 s"
 }
+
+test "Enter holds the line while the big button has the focus" {
+  tab = open_game()
+  tab.focus(css(".tug button"))
+  tab.key_down("enter")
+  expect is_pulling(tab)
+  tab.key_up("enter")
+  expect not is_pulling(tab)
+}

@@ -14,6 +14,7 @@ pub var voyage = Voyage(Course.morning.bay())
 pub var pose = Pose {}
 pub var splashes = Splashes {}
 pub var seconds_shown = 0.0
+pub var is_paused = false
 var grip = Grip()
 var unplayed_seconds = 0.0
 
@@ -27,12 +28,24 @@ pub fn moor_at(chosen: Course) {
   @pose = Pose {}
   @splashes = Splashes {}
   @grip = Grip()
+  @is_paused = false
 }
+
+pub fn start_over() { moor_at(@course) }
+
+pub fn pause() {
+  @grip = Grip()
+  @is_paused = @stage != :arrived
+}
+
+pub fn resume() { @is_paused = false }
 
 pub fn press(holder: Holder) { @grip.press(holder) }
 pub fn release(holder: Holder) { @grip.release(holder) }
 
 task play {
+  run while not @is_paused
+
   var last_frame = await Window.next_frame()
   loop {
     now = await Window.next_frame()
@@ -58,10 +71,11 @@ fn play_tick() {
   @splashes.advance(@voyage, events, @pose.ahead())
 }
 
-// A key that's let go in another window is never reported.
-task let_go_when_away {
+// A key that's let go in another window is never reported, so leaving lets go of the line.
+task pause_when_away {
   loop {
-    await Window.wait_for(["blur"])
+    await Window.wait_for(["blur", "visibilitychange"])
     @grip = Grip()
+    if @stage == :under_way { pause() }
   }
 }

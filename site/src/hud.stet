@@ -30,7 +30,11 @@ table advice(cue: Cue) -> Str {
 
 pub view TugButton() {
   <TugArea class="tug">
-    <button class="plain cue-{game.cue.name}" aria-keyshortcuts="Space">
+    <button
+      class="plain cue-{game.cue.name}"
+      aria-keyshortcuts="Space"
+      on.keydown.enter={if not event.repeat { game.press(:enter_key) }}
+    >
       <strong>"Hold to pull"</strong>
       <span id="advice">{advice(game.cue)}</span>
     </button>

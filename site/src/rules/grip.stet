@@ -1,7 +1,7 @@
 // Turns the keys and fingers that are down into the state of the line.
 import ./kite { Line }
 
-pub type Holder = space_bar | pointer(Int)
+pub type Holder = space_bar | enter_key | pointer(Int)
 
 pub type Grip { holders: Set<Holder> = Set(), has_unplayed_press: Bool = false }
 

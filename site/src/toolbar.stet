@@ -1,0 +1,59 @@
+// The buttons in the top corner, and the dialog for a paused game.
+import icons { Icon }
+import widgets/dialog
+import widgets/shortcuts
+import widgets/tooltips
+import ./controls
+import ./game
+import ./harbor { HowToPlay }
+import ./rules/score { points_per_cup, points_per_second, warm_seconds }
+
+pub view Toolbar() {
+  <div class="panel toolbar">
+    if game.stage == :moored {
+      <ToolButton label="How to play" keys="P" on.click={game.pause()}>
+        <Icon name={icons.circle_question_mark}/>
+      </ToolButton>
+    } else {
+      <ToolButton label="Start over" keys="R" on.click={game.start_over()}>
+        <Icon name={icons.rotate_ccw}/>
+      </ToolButton>
+      <ToolButton label="Pause" keys="P" on.click={game.pause()}>
+        <Icon name={icons.pause}/>
+      </ToolButton>
+    }
+  </div>
+  <tooltips.Tooltips/>
+}
+
+view ToolButton(label: Str, keys: Str, children: view(), ...button) {
+  <button ... class="ghost icon" aria-label={label} data-tip={label} data-tip-keys={keys}>
+    children()
+  </button>
+}
+
+pub view PauseDialog() {
+  live title = if game.stage == :moored { "How to play" } else { "Paused" }
+
+  <dialog.Dialog
+    aria-label={@title}
+    on.close={game.resume()}
+    on.keydown={controls.key_down_in_dialog(event)}
+  >
+    <h2>{@title}</h2>
+    <HowToPlay/>
+    <p>
+      "The kite pulls hardest when it’s straight ahead. Each tug throws the water toward your head, "
+      "so a tug calms water that’s running toward the taps. Bumping a shore sloshes it too."
+    </p>
+    <p>
+      "You score {points_per_cup} points for each cup you arrive with, and {points_per_second} for "
+      "each second to spare before the bath goes cold at {warm_seconds} seconds."
+    </p>
+    <shortcuts.Sheet commands={controls.commands}/>
+    <footer>
+      if game.stage != :moored { <button on.click={game.start_over()}>"Start over"</button> }
+      <button class="primary" autofocus on.click={game.resume()}>"Back to the bath"</button>
+    </footer>
+  </dialog.Dialog>
+}

@@ -1,0 +1,67 @@
+import test_tabs { css, role, wait }
+import ./helpers { hold_space, open_game, shown }
+
+with test_tabs
+
+test "pausing stops the clock, and forgets a key that's let go meanwhile" {
+  tab = open_game()
+  tab.key_down("space")
+  wait(500ms)
+  tab.press("p")
+  tab.key_repeat("space")
+  tab.key_up("space")
+  wait(1s)
+  expect tab.is_visible(role(:dialog, "Paused")) and shown(tab, "#time") == "0.5 s"
+  tab.press("p")
+  wait(500ms)
+  expect shown(tab, "#time") == "1.0 s" and shown(tab, "#advice") != "Pulling"
+}
+
+test "leaving the tab pauses a crossing, but not the first screen" {
+  tab = open_game()
+  tab.hide()
+  tab.show()
+  expect not tab.is_visible(role(:dialog))
+  hold_space(tab, 300ms)
+  tab.hide()
+  tab.show()
+  expect tab.is_visible(role(:dialog, "Paused"))
+  tab.press("space")
+  expect not tab.is_visible(role(:dialog))
+}
+
+test "starting over refills the bath, and a key that's still down doesn't set off again" {
+  tab = open_game()
+  hold_space(tab, 300ms)
+  wait(1100ms)
+  tab.key_down("space")
+  wait(500ms)
+  expect shown(tab, "#spilled") != "0"
+  tab.press("r")
+  tab.key_repeat("space")
+  wait(200ms)
+  expect tab.is_visible(css("h1"))
+  tab.key_up("space")
+  hold_space(tab, 100ms)
+  expect shown(tab, ".figures dd") == "0.1 s | 140 m | 500 | 0"
+}
+
+test "Space pulls the line even if a toolbar button has the focus" {
+  tab = open_game()
+  hold_space(tab, 100ms)
+  tab.click("Pause")
+  tab.click("Back to the bath")
+  tab.key_down("space")
+  wait(200ms)
+  expect shown(tab, "#advice") == "Pulling"
+  tab.key_up("space")
+  expect not tab.is_visible(role(:dialog))
+}
+
+test "Escape opens the help, and closes it" {
+  tab = open_game()
+  tab.press("escape")
+  expect tab.is_visible(role(:dialog, "How to play"))
+  tab.press("escape")
+  expect not tab.is_visible(role(:dialog))
+}

@@ -143,3 +143,29 @@ dialog h2 { font-size: 1.7rem; font-weight: 800 }
 dialog p { color: inherit }
 dialog footer { display: flex; gap: 8px }
 dialog footer button { flex: 1; min-height: 44px }
+
+/* The result */
+
+.ducks { display: flex; justify-content: center; gap: 0.15em }
+.ducks svg { width: 1em; fill: #8a9bab66 }
+.ducks .won { fill: #f9b916 }
+.ducks .won .beak { fill: #f07c22 }
+.ducks .won .eye { fill: var(--ink) }
+
+.result { text-align: center }
+.result h2 { outline: none }
+.result .ducks { font-size: clamp(2rem, 9vh, 4rem) }
+
+.sum { display: grid; grid-template-columns: 1fr; gap: 4px }
+.sum > div { display: flex; justify-content: space-between; font-variant-numeric: tabular-nums }
+.sum dt { color: inherit; font: inherit }
+.sum dd { font-weight: 800 }
+.sum > :last-child { padding-top: 4px; border-top: 2px solid; font-size: 1.4rem; font-weight: 800 }
+
+@media (prefers-reduced-motion: no-preference) {
+  .result .won { animation: bob-up 0.5s 0.2s backwards cubic-bezier(0.3, 1.8, 0.6, 1) }
+  .result .won:nth-child(2) { animation-delay: 0.45s }
+  .result .won:nth-child(3) { animation-delay: 0.7s }
+}
+
+@keyframes bob-up { from { scale: 0; rotate: -30deg } }

@@ -3,6 +3,7 @@ import ./controls { TugArea }
 import ./game
 import ./harbor
 import ./hud
+import ./result { ResultDialog }
 import ./toolbar { PauseDialog, Toolbar }
 
 view Page() {
@@ -16,8 +17,9 @@ view Page() {
       <hud.Progress/>
       <hud.BathGauge/>
     }
-    <hud.TugButton/>
+    if game.stage != :arrived { <hud.TugButton/> }
     <Toolbar/>
     if game.is_paused { <PauseDialog/> }
+    if game.shows_result { <ResultDialog score={game.voyage.score()}/> }
   </main>
 }

@@ -9,16 +9,21 @@ import ./rules/voyage { Voyage }
 // After a longer gap between frames, the game slows down instead of jumping ahead.
 const longest_frame_seconds = 0.25
 
+// The tub glides in to the beach for this long before the result covers it.
+const seconds_before_result = 1.2
+
 pub var course = Course.morning
 pub var voyage = Voyage(Course.morning.bay())
 pub var pose = Pose {}
 pub var splashes = Splashes {}
 pub var seconds_shown = 0.0
 pub var is_paused = false
+var seconds_ashore = 0.0
 var grip = Grip()
 var unplayed_seconds = 0.0
 
 pub live stage = @voyage.stage
+pub live shows_result = @seconds_ashore >= seconds_before_result
 pub live cue = @voyage.cue()
 
 // Abandons any crossing, and waits at the start of this course with a full bath.
@@ -29,6 +34,7 @@ pub fn moor_at(chosen: Course) {
   @splashes = Splashes {}
   @grip = Grip()
   @is_paused = false
+  @seconds_ashore = 0.0
 }
 
 pub fn start_over() { moor_at(@course) }
@@ -56,6 +62,8 @@ task play {
 
 // The rules run in ticks of one length, so a crossing plays the same at any frame rate.
 fn play_frame(seconds: F64) {
+  if @stage == :arrived { @seconds_ashore += seconds }
+
   @seconds_shown += seconds
   @unplayed_seconds += seconds
   while @unplayed_seconds >= tick_seconds {

@@ -1,4 +1,4 @@
-import test_tabs { BrowserTab, TestColor, css, open_tab, wait }
+import test_tabs { BrowserTab, becomes_true, css, open_tab, wait }
 
 // Opens the game at ten frames a second, which plays the same and is quicker to test.
 pub fn open_game() -> BrowserTab {
@@ -13,5 +13,15 @@ pub fn shown(tab: BrowserTab, selector: Str) -> Text { tab.texts(css(selector)).
 pub fn hold_space(tab: BrowserTab, time: Duration) {
   tab.key_down("space")
   wait(time)
+  tab.key_up("space")
+}
+
+// Holds the line from the start until the result shows. A small window is quicker to paint.
+pub fn cross_without_steering(tab: BrowserTab) {
+  tab.resize(360, 640)
+  tab.set_frame_rate(4)
+  tab.key_down("space")
+  expect becomes_true(90s, () => tab.is_visible(css(".result")))
+  tab.key_repeat("space")
   tab.key_up("space")
 }

@@ -95,8 +95,9 @@ test "three ducks can be won on every course" {
 
 test "never letting go doesn't win three ducks" {
   course = each(Course.all)
-  launch = course.bay().ticks_per_eight * each(0..24) / 24
-  expect course.ducks_for(never_letting_go(course, launch)) < 3
+  for launch in 0..course.bay().ticks_per_eight {
+    expect course.ducks_for(never_letting_go(course, launch)) < 3
+  }
 }
 
 test "a score that's exactly the mark earns the duck" {

@@ -1,0 +1,58 @@
+// The dialog that adds up a finished crossing.
+import widgets/dialog
+import ./controls
+import ./ducks { Ducks }
+import ./game
+import ./rules/bath { Cups }
+import ./rules/courses { Course }
+import ./rules/score { Score, clock_text }
+
+table verdict(cups_spilled: Cups) -> Str {
+  0        => "Not a drop spilled!"
+  1..=50   => "Barely a splash!"
+  51..=150 => "Ashore, and still soapy"
+  else     => "The bay has had a lovely bath"
+}
+
+pub fn next_goal(course: Course, ducks: Int) -> Text {
+  match ducks {
+    0 => "Reach the far beach to win a duck."
+    1 => "{course.two_ducks.with_commas()} points wins a second duck."
+    2 => "{course.three_ducks.with_commas()} points wins the third duck."
+    else => "You have all your ducks in a row."
+  }
+}
+
+pub view ResultDialog(score: Score) {
+  live ducks = game.course.ducks_for(score)
+
+  <dialog.AlertDialog
+    class="result"
+    aria-label="Your crossing"
+    on.close={game.start_over()}
+    on.keydown={controls.key_down_in_dialog(event)}
+  >
+    <Ducks count={@ducks}/>
+    // The focus starts here, so that one tug too many doesn't press a button.
+    <h2 tabindex="-1" autofocus>{verdict(game.voyage.bath.spilled)}</h2>
+    <dl class="sum">
+      <Row label="Across in {clock_text(score.ticks)}" points={score.time_points()}/>
+      <Row
+        label="{score.cups} cups left, {game.voyage.bath.spilled} spilled"
+        points={score.bath_points()}
+      />
+      <Row label="Score" points={score.points()}/>
+    </dl>
+    <p>{next_goal(game.course, @ducks)}</p>
+    <footer>
+      <button on.click={game.start_over()}>"Run another bath"</button>
+      if game.course.next() is some(next) {
+        <button class="primary" on.click={game.moor_at(next)}>"Next crossing"</button>
+      }
+    </footer>
+  </dialog.AlertDialog>
+}
+
+view Row(label: Str, points: Int) {
+  <div><dt>{label}</dt><dd>{points.with_commas()}</dd></div>
+}

@@ -110,6 +110,8 @@ canvas { display: block }
 .courses [role="tabpanel"] { margin: 0; padding: 10px 0 0 }
 .courses h2 { font-size: 1.35rem; font-weight: 800 }
 .courses p { margin: 2px 0 0 }
+.courses .ducks { font-size: 0.9rem }
+.courses .best { margin-top: 6px; font-size: 0.85rem; font-weight: 700 }
 .blurb { min-height: 2lh }
 
 .courses [role="tab"] {

@@ -1,4 +1,13 @@
-import ./rules/courses { most_ducks }
+import ./rules/courses { Course, most_ducks }
+
+pub fn next_goal(course: Course, ducks: Int) -> Text {
+  match ducks {
+    0 => "Reach the far beach to win a duck."
+    1 => "Score {course.two_ducks.with_commas()} for a second duck."
+    2 => "Score {course.three_ducks.with_commas()} for the third duck."
+    else => "All your ducks are in a row."
+  }
+}
 
 // A row of rubber ducks, with those that have been won in color.
 pub view Ducks(count: Int) {

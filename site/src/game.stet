@@ -3,8 +3,11 @@ import ./drawing/pose { Pose }
 import ./drawing/splashes { Splashes }
 import ./rules/courses { Course }
 import ./rules/grip { Grip, Holder }
+import ./rules/logbook { Entry }
+import ./rules/replay { Recording }
 import ./rules/tub { tick_seconds }
 import ./rules/voyage { Voyage }
+import ./saved
 
 // After a longer gap between frames, the game slows down instead of jumping ahead.
 const longest_frame_seconds = 0.25
@@ -19,6 +22,8 @@ pub var splashes = Splashes {}
 pub var seconds_shown = 0.0
 pub var is_paused = false
 var seconds_ashore = 0.0
+pub var is_new_best = false
+var recording = Recording {}
 var grip = Grip()
 var unplayed_seconds = 0.0
 
@@ -30,6 +35,7 @@ pub live cue = @voyage.cue()
 pub fn moor_at(chosen: Course) {
   @course = chosen
   @voyage = Voyage(chosen.bay())
+  @recording = Recording {}
   @pose = Pose {}
   @splashes = Splashes {}
   @grip = Grip()
@@ -75,8 +81,16 @@ fn play_frame(seconds: F64) {
 }
 
 fn play_tick() {
-  events = @voyage.advance(@grip.next_line())
+  (line, was_ashore) = (@grip.next_line(), @stage == :arrived)
+  @recording.note(@voyage, line)
+  events = @voyage.advance(line)
   @splashes.advance(@voyage, events, @pose.ahead())
+  if @stage == :arrived and not was_ashore { arrive() }
+}
+
+fn arrive() {
+  @is_new_best =
+    saved.log_crossing(@course, Entry { score: @voyage.score(), recording: @recording })
 }
 
 // A key that's let go in another window is never reported, so leaving lets go of the line.

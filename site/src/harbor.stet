@@ -1,7 +1,9 @@
 // What's shown while the tub is moored: the title, how to play, and the choice of course.
 import widgets/tabs
+import ./ducks { Ducks, next_goal }
 import ./game
 import ./rules/courses { Course, describe }
+import ./saved
 
 pub view Title() {
   <hgroup class="title">
@@ -28,12 +30,19 @@ pub view CoursePicker() {
       on.select={game.moor_at(value)}
     >
       view label(course) {
-        "{Int(course) + 1}"<span class="sr-only">" {course.title}"</span>
+        "{Int(course) + 1}"<span class="sr-only">" {course.title} "</span>
+        <Ducks count={saved.logbook.ducks(course)}/>
       }
     </tabs.Tabs>
     <tabs.Panel id="courses">
       <h2>{game.course.title}</h2>
       <p class="blurb">{describe(game.course)}</p>
+      <p class="best">
+        if saved.logbook.best(game.course) is some(best) {
+          "Best {best.score.points().with_commas()}. "
+        }
+        <span>{next_goal(game.course, saved.logbook.ducks(game.course))}</span>
+      </p>
     </tabs.Panel>
   </section>
 }

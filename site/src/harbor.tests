@@ -13,7 +13,7 @@ test "the title stays, and the clock waits, until the first tug" {
 
 test "choosing a course changes the sky and the distance, and Space then sets off" {
   tab = open_game()
-  tab.click(role(:tab, "5 Midnight Soak"))
+  tab.click(role(:tab, "5 Midnight Soak 0 of 3 ducks"))
   wait(200ms)
   expect shown(tab, ".courses h2") == "Midnight Soak"
   expect tab.color_at(css("#bay"), 1275.0, 795.0).b < 90

@@ -25,3 +25,10 @@ pub fn cross_without_steering(tab: BrowserTab) {
   tab.key_repeat("space")
   tab.key_up("space")
 }
+
+// Saves a best for the first course as another tab would. It's worth 1,200 points and its cups, and
+// its tub sets off straight downwind and never lets go.
+pub fn save_best(tab: BrowserTab, cups: Int) {
+  logbook = `{"entries": {"morning": {"score": {"ticks": 1800, "cups": CUPS}, "recording": {"changes": [0]}}}}`
+  tab.store(:local, "bathtub-logbook", logbook.replace("CUPS", "{cups}"))
+}

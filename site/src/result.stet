@@ -1,26 +1,17 @@
 // The dialog that adds up a finished crossing.
 import widgets/dialog
 import ./controls
-import ./ducks { Ducks }
+import ./ducks { Ducks, next_goal }
 import ./game
 import ./rules/bath { Cups }
-import ./rules/courses { Course }
 import ./rules/score { Score, clock_text }
+import ./saved
 
 table verdict(cups_spilled: Cups) -> Str {
   0        => "Not a drop spilled!"
   1..=50   => "Barely a splash!"
   51..=150 => "Ashore, and still soapy"
   else     => "The bay has had a lovely bath"
-}
-
-pub fn next_goal(course: Course, ducks: Int) -> Text {
-  match ducks {
-    0 => "Reach the far beach to win a duck."
-    1 => "{course.two_ducks.with_commas()} points wins a second duck."
-    2 => "{course.three_ducks.with_commas()} points wins the third duck."
-    else => "You have all your ducks in a row."
-  }
 }
 
 pub view ResultDialog(score: Score) {
@@ -43,7 +34,14 @@ pub view ResultDialog(score: Score) {
       />
       <Row label="Score" points={score.points()}/>
     </dl>
-    <p>{next_goal(game.course, @ducks)}</p>
+    <p>
+      if game.is_new_best {
+        <b>"That’s your best yet. "</b>
+      } else if saved.logbook.best(game.course) is some(best) {
+        "Your best is {best.score.points().with_commas()}. "
+      }
+      <span>{next_goal(game.course, @ducks)}</span>
+    </p>
     <footer>
       <button on.click={game.start_over()}>"Run another bath"</button>
       if game.course.next() is some(next) {

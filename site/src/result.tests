@@ -11,9 +11,7 @@ test "a crossing ends with its score added up, and leads to the next" with test_
   expect shown(tab, ".sum > div")
     == "Across in 35.4 s 1,092 | 460 cups left, 40 spilled 920 | Score 2,012"
   expect tab.name_of(css(".result .ducks")) == "2 of 3 ducks"
-  expect tab.is_visible("2,100 points wins the third duck.")
+  expect tab.is_visible("Score 2,100 for the third duck.")
   tab.click("Next crossing")
   expect shown(tab, "h2") == "Loofah Narrows"
 }
-
-expect next_goal(:morning, 1) == "1,900 points wins a second duck."

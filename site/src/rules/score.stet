@@ -1,4 +1,5 @@
 // A crossing is scored on the bath that's left, and on how long it has left to stay warm.
+import json { Json }
 import ./bath { Cups }
 import ./tub { ticks_per_second }
 
@@ -9,6 +10,7 @@ pub const warm_seconds = 90
 pub type Ticks = Int where it >= 0
 
 pub data Score { ticks: Ticks, cups: Cups }
+pub Score is Json
 
 // Time counts in whole tenths of a second, so the points can be worked out from the clock.
 fn tenths(ticks: Ticks) -> Int { ticks / (ticks_per_second / 10) }

@@ -1,0 +1,33 @@
+// The rules have no chance in them, so a crossing can be played again from its tugs alone.
+import json { Json }
+import ./bay { Bay }
+import ./kite { Line }
+import ./voyage { Voyage }
+
+pub data Recording {
+  // How far the kite was through its figure eight at the first tug.
+  kite_ticks: u16 = 0,
+  // The ticks at which the line changed, starting with the one where it first came taut.
+  changes: List<Int> = [],
+}
+
+pub Recording is Json
+
+// Call this before each tick, with the line that's about to be played.
+pub fn Recording.note(edit self, voyage: Voyage, line: Line) {
+  if line == voyage.line or voyage.stage == :arrived { return }
+  if voyage.stage == :moored { @kite_ticks = u16(voyage.kite_ticks) }
+
+  @changes.push(voyage.ticks)
+}
+
+pub type Replay { pub readonly voyage: Voyage, changes: List<Int> }
+
+pub fn Replay.new(bay: Bay, recording: Recording) -> Replay {
+  Replay { voyage: Voyage(bay, kite_ticks: recording.kite_ticks), changes: recording.changes }
+}
+
+pub fn Replay.advance(edit self) {
+  changes_so_far = @changes.count(tick => tick <= @voyage.ticks)
+  _ = @voyage.advance(if changes_so_far % 2 == 1 { :taut } else { :slack })
+}

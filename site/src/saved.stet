@@ -1,0 +1,12 @@
+// What the browser keeps between visits.
+import storage
+import ./rules/courses { Course }
+import ./rules/logbook { Entry, Logbook }
+
+live logbook_slot = storage.slot("bathtub-logbook", Logbook())
+pub live logbook = @logbook_slot.value
+
+// Returns whether it's a new best.
+pub fn log_crossing(course: Course, entry: Entry) -> Bool {
+  @logbook_slot.change(it => it.add(course, entry))
+}

@@ -1,0 +1,33 @@
+import test_tabs { css }
+import ./helpers { cross_without_steering, open_game, save_best, shown }
+
+with test_tabs
+
+test "a better crossing becomes the best, and outlasts a reload" {
+  set_time_limit(3m)
+  tab = open_game()
+  save_best(tab, 100)
+  expect shown(tab, ".best") == "Best 1,400. Score 1,900 for a second duck."
+  cross_without_steering(tab)
+  expect tab.has_text(css(".result"), "That’s your best yet.")
+  tab.reload()
+  expect shown(tab, ".best") == "Best 2,012. Score 2,100 for the third duck."
+  expect tab.count(css(".courses .won")) == 2
+}
+
+test "a worse crossing leaves the best alone" {
+  set_time_limit(3m)
+  tab = open_game()
+  save_best(tab, 500)
+  cross_without_steering(tab)
+  expect tab.has_text(css(".result"), "Your best is 2,200.")
+  tab.press("r")
+  expect shown(tab, ".best") == "Best 2,200. All your ducks are in a row."
+}
+
+test "a logbook with more cups than a bath holds is ignored" {
+  tab = open_game()
+  save_best(tab, 501)
+  tab.reload()
+  expect shown(tab, ".best") == "Reach the far beach to win a duck."
+}

@@ -66,6 +66,8 @@ canvas { display: block }
 
 .gauge { left: var(--edge); bottom: calc(var(--edge) + 2px); width: clamp(170px, 40vmin, 380px); overflow: hidden; pointer-events: none }
 .gauge .figures { justify-content: space-evenly; gap: 0; padding-bottom: 8px; text-align: center }
+.chart { top: calc(var(--edge) + 60px); right: var(--edge); padding: 4px; border-radius: 14px; pointer-events: none }
+#chart { width: clamp(40px, 8vmin, 80px); height: clamp(150px, 40vmin, 400px); border-radius: 10px }
 #cutaway { width: 100%; aspect-ratio: 300 / 160 }
 
 /* The first screen */

@@ -16,6 +16,7 @@ view Page() {
     } else {
       <hud.Progress/>
       <hud.BathGauge/>
+      <div class="panel chart"><Painting subject={:chart}/></div>
     }
     if game.stage != :arrived { <hud.TugButton/> }
     <Toolbar/>

@@ -1,6 +1,7 @@
 // The page's canvases, each of which is painted afresh in every frame.
 import browser
 import ./drawing/brush { Brush }
+import ./drawing/chart { draw_chart }
 import ./drawing/cutaway { draw_cutaway }
 import ./drawing/picture { draw_picture }
 import ./drawing/frame { Frame }
@@ -9,6 +10,7 @@ import ./game
 pub table Subject | description: Str {
   bay             | "A bathtub on a bay full of islands, with a kite looping ahead of it"
   cutaway         | "The bathwater from the side"
+  chart           | "A chart of the bay"
 }
 
 pub view Painting(subject: Subject) {
@@ -28,6 +30,7 @@ fn keep_painted(canvas: HTMLCanvasElement, subject: Subject) {
       course: game.course,
       voyage: game.voyage,
       pose: game.pose,
+      ghost: game.ghost?.pose,
       splashes: game.splashes,
       seconds: game.seconds_shown,
     }
@@ -35,6 +38,7 @@ fn keep_painted(canvas: HTMLCanvasElement, subject: Subject) {
     match subject {
       :bay => draw_picture(brush, frame)
       :cutaway => draw_cutaway(brush, frame)
+      :chart => draw_chart(brush, frame)
     }
   }
 }

@@ -4,7 +4,7 @@ import ./drawing/splashes { Splashes }
 import ./rules/courses { Course }
 import ./rules/grip { Grip, Holder }
 import ./rules/logbook { Entry }
-import ./rules/replay { Recording }
+import ./rules/replay { Recording, Replay }
 import ./rules/tub { tick_seconds }
 import ./rules/voyage { Voyage }
 import ./saved
@@ -15,9 +15,13 @@ const longest_frame_seconds = 0.25
 // The tub glides in to the beach for this long before the result covers it.
 const seconds_before_result = 1.2
 
+// The player's best crossing of this course, which is played again beside them.
+pub data Ghost { replay: Replay, pose: Pose = Pose {} }
+
 pub var course = Course.morning
 pub var voyage = Voyage(Course.morning.bay())
 pub var pose = Pose {}
+pub var ghost: Ghost? = none
 pub var splashes = Splashes {}
 pub var seconds_shown = 0.0
 pub var is_paused = false
@@ -37,6 +41,7 @@ pub fn moor_at(chosen: Course) {
   @voyage = Voyage(chosen.bay())
   @recording = Recording {}
   @pose = Pose {}
+  @ghost = none
   @splashes = Splashes {}
   @grip = Grip()
   @is_paused = false
@@ -78,14 +83,26 @@ fn play_frame(seconds: F64) {
   }
 
   @pose.follow(@voyage, seconds, @unplayed_seconds)
+  if edit @ghost is some(ghost) {
+    ghost.pose.follow(ghost.replay.voyage, seconds, @unplayed_seconds)
+  }
 }
 
 fn play_tick() {
-  (line, was_ashore) = (@grip.next_line(), @stage == :arrived)
+  (line, stage_before) = (@grip.next_line(), @stage)
   @recording.note(@voyage, line)
   events = @voyage.advance(line)
   @splashes.advance(@voyage, events, @pose.ahead())
-  if @stage == :arrived and not was_ashore { arrive() }
+  if @stage != stage_before {
+    if @stage == :arrived { arrive() } else { cast_off() }
+  }
+
+  if edit @ghost is some(ghost) { ghost.replay.advance() }
+}
+
+fn cast_off() {
+  best = saved.logbook.best(@course) else return
+  @ghost = Ghost { replay: Replay(@course.bay(), best.recording) }
 }
 
 fn arrive() {

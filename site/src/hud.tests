@@ -1,5 +1,5 @@
-import test_tabs { BrowserTab, css, wait }
-import ./helpers { hold_space, open_game, shown }
+import test_tabs { BrowserTab, TestColor, css, wait }
+import ./helpers { hold_space, open_game, save_best, shown }
 
 with test_tabs
 
@@ -49,4 +49,32 @@ test "a player who tugs only when it's called safe never spills" {
   }
 
   expect tugs >= 5 and shown(tab, ".gauge dd") == "500 | 0"
+}
+
+// The chart's color at a place on the first course, which is 34 meters by 140.
+fn charted(tab: BrowserTab, across: F64, along: F64) -> TestColor {
+  box = tab.bounding_box(css("#chart"))
+  y = box.height - 10.0 - (box.height - 20.0) * along / 140.0
+  tab.color_at(css("#chart"), box.width * (0.5 + across / 34.0), y)
+}
+
+const tub_color = TestColor { r: 240, g: 112, b: 95, a: 255 }
+
+test "the chart shows the islands, and the tub on the side that it was pulled to" {
+  (delay, side) = each((0ms, 1.0), (2100ms, -1.0))
+  tab = open_game()
+  wait(delay)
+  hold_space(tab, 2s)
+  expect charted(tab, 5.6 * side, 6.0) == tub_color and charted(tab, -5.6 * side, 6.0).r < 50
+  expect charted(tab, 11.0, 74.0).g > 190 and charted(tab, -11.0, 74.0).g < 150
+}
+
+test "the best crossing's tub sets off with the player's, and goes its own way" {
+  has_best = each(false, true)
+  tab = open_game()
+  if has_best { save_best(tab, 400) }
+
+  tab.press("space")
+  wait(2s)
+  expect (charted(tab, 5.6, 6.5).r > 150) == has_best
 }

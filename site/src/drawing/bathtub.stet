@@ -56,6 +56,22 @@ pub fn Bathtub.draw(self, warmth: F64, draw_line_from: fn(Point)) {
   @draw_bather()
 }
 
+pub fn Bathtub.draw_as_ghost(self) {
+  brush = @scene.brush
+  brush.faded(@scene.opacity_at(@pose.position), () => {
+    for layer in 0..=6 {
+      up = F64(layer) / 6.0
+      brush.shape("{porcelain}22", @ring(girth(up), _ => up))
+    }
+
+    brush.shape("{bathwater}77", @ring(0.82, _ => 1.0))
+    brush.label("#173753", @see(0.0, 0.0, 1.0), max(@scale() * 0.4, 11.0), "Best")
+  })
+}
+
+// How wide the hull is at this height, as a share of the rim's width.
+fn girth(up: F64) -> F64 { 0.74 + 0.22 * up.sqrt() }
+
 fn Bathtub.draw_hull(self) {
   brush = @scene.brush
   brush.shape("#ffffff38", @ring(1.2 + 0.05 * (@scene.seconds * 2.2).cos(), _ => -0.05))
@@ -68,10 +84,7 @@ fn Bathtub.draw_hull(self) {
 
   for layer in 0..12 {
     up = F64(layer) / 12.0
-    brush.shape(
-      "hsl(7 80% {(52.0 + 16.0 * up).to_fixed(0)}%)",
-      @ring(0.74 + 0.22 * up.sqrt(), _ => up),
-    )
+    brush.shape("hsl(7 80% {(52.0 + 16.0 * up).to_fixed(0)}%)", @ring(girth(up), _ => up))
   }
 
   brush.shape("#cfdde6", @ring(1.03, _ => 0.9))

@@ -8,6 +8,8 @@ pub data Frame {
   course: Course,
   voyage: read Voyage,
   pose: Pose,
+  // The tub that's replaying the player's best crossing.
+  ghost: Pose?,
   splashes: read Splashes,
   seconds: F64,
 }

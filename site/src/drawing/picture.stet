@@ -1,4 +1,5 @@
 // The main picture, painted from the back to the front.
+import ../rules/bath { Bath }
 import ../rules/score { warmth }
 import ./bathtub { Bathtub }
 import ./brush { Brush }
@@ -13,7 +14,7 @@ import ./sky { draw_rain, draw_sky }
 import ./weather { weather_on }
 
 pub fn draw_picture(brush: Brush, frame: Frame) {
-  Frame { course, voyage, pose, splashes, seconds } = frame
+  Frame { course, voyage, pose, ghost, splashes, seconds } = frame
   camera = Camera.following(pose.position, brush.width, brush.height)
   scene = Scene { brush, camera, weather: weather_on(course), seconds }
   draw_sky(scene)
@@ -22,6 +23,7 @@ pub fn draw_picture(brush: Brush, frame: Frame) {
   draw_wake(scene, splashes)
   draw_ropes(scene, voyage.bay)
   draw_land(scene, voyage.bay)
+  if ghost is some(rival) { Bathtub { scene, pose: rival, bath: Bath() }.draw_as_ghost() }
   if voyage.stage != :arrived { draw_aim(scene, pose, voyage.cue()) }
 
   tub = Bathtub { scene, pose, bath: voyage.bath }

@@ -1,0 +1,40 @@
+// The whole bay from above, stretched to fill its canvas.
+import vectors { vec2 }
+import ../rules/bay { Bay, Vector, half_width }
+import ./bath_things { enamel, porcelain }
+import ./brush { Brush, Point }
+import ./frame { Frame }
+import ./weather { weather_on }
+
+// Pixels behind the start, and beyond the finish.
+const margin = 10.0
+
+pub fn draw_chart(brush: Brush, frame: Frame) {
+  (bay, weather) = (frame.voyage.bay, weather_on(frame.course))
+  brush.box(weather.near_sea, 0.0, 0.0, brush.width, brush.height)
+  brush.box(weather.sand, 0.0, 0.0, brush.width, margin)
+  for island in bay.islands {
+    (at, size) = (plot(brush, bay, island.center), pixels_per_meter(brush, bay) * island.radius)
+    middle = if island.scenery == :rocks { weather.stone } else { weather.grass }
+    brush.oval(weather.sand, at.x, at.y, size.x, size.y)
+    brush.oval(middle, at.x, at.y, size.x * 0.75, size.y * 0.75)
+  }
+
+  if frame.ghost is some(ghost) {
+    spot = plot(brush, bay, ghost.position)
+    brush.disc("{porcelain}aa", spot.x, spot.y, 3.5)
+  }
+
+  tub = plot(brush, bay, frame.pose.position)
+  brush.disc(porcelain, tub.x, tub.y, 5.0)
+  brush.disc(enamel, tub.x, tub.y, 3.3)
+}
+
+fn pixels_per_meter(brush: Brush, bay: Bay) -> Point {
+  vec2(brush.width / (2.0 * half_width), (brush.height - 2.0 * margin) / bay.length)
+}
+
+fn plot(brush: Brush, bay: Bay, place: Vector) -> Point {
+  offset = place.times(pixels_per_meter(brush, bay))
+  vec2(brush.width / 2.0 + offset.x, brush.height - margin - offset.y)
+}

@@ -1,12 +1,14 @@
 // What the keyboard and the pointer do.
 import widgets/shortcuts { Command }
 import ./game
+import ./saved
 
-pub type Shortcut = pause | start_over
+pub type Shortcut = pause | start_over | mute
 
 pub live commands = [
   Command { id: Shortcut.pause, label: "Pause, or go on", keys: "p" },
   Command { id: Shortcut.start_over, label: "Start over", keys: "r" },
+  Command { id: Shortcut.mute, label: "Sound off or on", keys: "m" },
 ]
 
 var listener = shortcuts.Listener()
@@ -18,6 +20,7 @@ fn run_shortcut(event: KeyEvent) {
   match shortcut {
     :pause => if game.is_paused { game.resume() } else { game.pause() }
     :start_over => game.start_over()
+    :mute => saved.toggle_sound()
   }
 }
 

@@ -8,6 +8,7 @@ import ./rules/replay { Recording, Replay }
 import ./rules/tub { tick_seconds }
 import ./rules/voyage { Voyage }
 import ./saved
+import ./sound
 
 // After a longer gap between frames, the game slows down instead of jumping ahead.
 const longest_frame_seconds = 0.25
@@ -57,8 +58,15 @@ pub fn pause() {
 
 pub fn resume() { @is_paused = false }
 
-pub fn press(holder: Holder) { @grip.press(holder) }
-pub fn release(holder: Holder) { @grip.release(holder) }
+pub fn press(holder: Holder) {
+  @grip.press(holder)
+  sound.wake()
+}
+
+pub fn release(holder: Holder) {
+  @grip.release(holder)
+  sound.wake()
+}
 
 task play {
   run while not @is_paused
@@ -93,6 +101,7 @@ fn play_tick() {
   @recording.note(@voyage, line)
   events = @voyage.advance(line)
   @splashes.advance(@voyage, events, @pose.ahead())
+  sound.play_events(events)
   if @stage != stage_before {
     if @stage == :arrived { arrive() } else { cast_off() }
   }
@@ -106,8 +115,9 @@ fn cast_off() {
 }
 
 fn arrive() {
-  @is_new_best =
-    saved.log_crossing(@course, Entry { score: @voyage.score(), recording: @recording })
+  score = @voyage.score()
+  sound.play_fanfare(@course.ducks_for(score))
+  @is_new_best = saved.log_crossing(@course, Entry { score, recording: @recording })
 }
 
 // A key that's let go in another window is never reported, so leaving lets go of the line.

@@ -31,3 +31,12 @@ test "a logbook with more cups than a bath holds is ignored" {
   tab.reload()
   expect shown(tab, ".best") == "Reach the far beach to win a duck."
 }
+
+test "muting outlasts a reload" {
+  tab = open_game()
+  tab.click("Mute")
+  tab.reload()
+  expect tab.is_visible("Unmute")
+  tab.press("m")
+  expect tab.is_visible("Mute")
+}

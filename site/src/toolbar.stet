@@ -7,9 +7,17 @@ import ./controls
 import ./game
 import ./harbor { HowToPlay }
 import ./rules/score { points_per_cup, points_per_second, warm_seconds }
+import ./saved
 
 pub view Toolbar() {
   <div class="panel toolbar">
+    <ToolButton
+      label={if saved.is_muted { "Unmute" } else { "Mute" }}
+      keys="M"
+      on.click={saved.toggle_sound()}
+    >
+      <Icon name={if saved.is_muted { icons.volume_x } else { icons.volume_2 }}/>
+    </ToolButton>
     if game.stage == :moored {
       <ToolButton label="How to play" keys="P" on.click={game.pause()}>
         <Icon name={icons.circle_question_mark}/>

@@ -52,16 +52,18 @@ canvas { display: block }
   gap: 2px;
   width: 210px;
   height: 96px;
+  border: 4px solid var(--yellow);
   border-radius: 26px;
   background: var(--cream);
   box-shadow: 0 6px 0 #0b2a4455;
   color: var(--ink);
+  line-height: 1.2;
   text-align: center;
   touch-action: none;
 }
 
 .tug strong { font-size: 1.3rem; font-weight: 800 }
-.tug .cue-risky { background: var(--red); color: white }
+.tug .cue-risky { border-color: white; background: var(--red); color: white }
 .tug .cue-pulling { background: var(--yellow); box-shadow: 0 1px 0 #0b2a4455; translate: 0 5px }
 
 .gauge { left: var(--edge); bottom: calc(var(--edge) + 2px); width: clamp(170px, 40vmin, 380px); overflow: hidden; pointer-events: none }
@@ -86,6 +88,7 @@ canvas { display: block }
   color: var(--cream);
   font-size: clamp(1.3rem, min(7vh, 6.6vw), 4.5rem);
   font-weight: 800;
+  letter-spacing: 0.01em;
   line-height: 1.05;
   paint-order: stroke;
   -webkit-text-stroke: 0.17em var(--ink);
@@ -101,13 +104,14 @@ canvas { display: block }
   color: var(--cream);
 }
 
-.how-to { display: grid; gap: 6px; margin: 0; padding: 0; list-style: none; line-height: 1.35 }
+.how-to { display: grid; gap: 6px; padding: 0; list-style: none; line-height: 1.35 }
 .how-to li { margin: 0 }
 .how-to b { color: var(--red) }
 
-.lesson { right: var(--edge); bottom: calc(var(--edge) + 116px); width: 280px; padding: 14px 18px; pointer-events: none }
+.lesson .how-to { margin: 0 }
+.lesson { right: var(--edge); bottom: calc(var(--edge) + 116px); width: min(280px, 33%); padding: 14px 18px; pointer-events: none }
 
-.courses { left: var(--edge); bottom: calc(var(--edge) + 2px); width: 330px; padding: 14px 16px }
+.courses { left: var(--edge); bottom: calc(var(--edge) + 2px); width: min(330px, 35%); padding: 14px 16px }
 .courses [role="tablist"] { display: flex; gap: 5px; margin: 0; border: 0; box-shadow: none; overflow: visible }
 .courses [role="tabpanel"] { margin: 0; padding: 10px 0 0 }
 .courses h2 { font-size: 1.35rem; font-weight: 800 }
@@ -142,7 +146,7 @@ canvas { display: block }
 .toolbar svg { width: 20px; height: 20px }
 
 dialog { width: min(26rem, 100vw - 24px); border: 0; border-radius: 24px; background: var(--cream); color: var(--ink) }
-dialog::backdrop { background: #0b2a4455; backdrop-filter: none }
+dialog::backdrop { background: #0b2a4422; backdrop-filter: none }
 dialog h2 { font-size: 1.7rem; font-weight: 800 }
 dialog p { color: inherit }
 dialog footer { display: flex; gap: 8px }
@@ -156,12 +160,12 @@ dialog footer button { flex: 1; min-height: 44px }
 .ducks .won .beak { fill: #f07c22 }
 .ducks .won .eye { fill: var(--ink) }
 
-.result { text-align: center }
+.result { margin-top: max(8px, 40vh - 200px); text-align: center }
 .result h2 { outline: none }
 .result .ducks { font-size: clamp(2rem, 9vh, 4rem) }
 
 .sum { display: grid; grid-template-columns: 1fr; gap: 4px }
-.sum > div { display: flex; justify-content: space-between; font-variant-numeric: tabular-nums }
+.sum > div { display: flex; align-items: baseline; justify-content: space-between; font-variant-numeric: tabular-nums }
 .sum dt { color: inherit; font: inherit }
 .sum dd { font-weight: 800 }
 .sum > :last-child { padding-top: 4px; border-top: 2px solid; font-size: 1.4rem; font-weight: 800 }
@@ -173,3 +177,39 @@ dialog footer button { flex: 1; min-height: 44px }
 }
 
 @keyframes bob-up { from { scale: 0; rotate: -30deg } }
+
+/* Small screens */
+
+@media (max-aspect-ratio: 1) and (max-width: 700px) {
+  .title { top: calc(var(--edge) + 4px); left: var(--edge); width: calc(100% - 112px); translate: none; text-align: left }
+  .title p { display: none }
+  .title h1 { padding-left: 6px; font-size: 1.4rem }
+  .progress { gap: 8px; padding: 4px 12px }
+  .gauge { width: 54% }
+  .chart { top: auto; bottom: calc(var(--edge) + 144px) }
+  #chart { height: 17vh }
+  .tug { left: calc(54% + 2 * var(--edge)) }
+  .tug button { width: 100%; height: 130px }
+  .tug strong { font-size: 1.1rem }
+
+  .moored .tug { left: var(--edge) }
+  .moored .tug button { height: 56px; border-radius: 18px }
+  .courses { right: var(--edge); bottom: calc(var(--edge) + 72px); width: auto; padding: 8px 10px }
+  .lesson { top: calc(var(--edge) + 56px); bottom: auto; left: var(--edge); width: auto; padding: 6px 10px; border-radius: 12px }
+}
+
+@media (max-height: 520px) and (min-aspect-ratio: 1) {
+  .title p { display: none }
+  .courses { width: 36%; padding: 8px 10px }
+  .lesson { bottom: calc(var(--edge) + 78px); width: 32%; padding: 8px 12px }
+  .tug button { width: 170px; height: 62px; border-radius: 18px }
+}
+
+@media (max-width: 700px), (max-height: 520px) {
+  .blurb { display: none }
+  .courses h2 { font-size: 1.1rem }
+  .courses [role="tabpanel"] { padding-top: 4px }
+  .courses .best { margin: 0; font-size: 0.8rem }
+  .lesson .how-to { gap: 2px; font-size: 0.78rem }
+  .figures dd { font-size: 1.15rem }
+}

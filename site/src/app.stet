@@ -7,7 +7,12 @@ import ./result { ResultDialog }
 import ./toolbar { PauseDialog, Toolbar }
 
 view Page() {
-  <main class="light" on.keydown={controls.key_down(event)} on.keyup={controls.key_up(event)}>
+  <main
+    class="light"
+    class.moored={game.stage == :moored}
+    on.keydown={controls.key_down(event)}
+    on.keyup={controls.key_up(event)}
+  >
     <TugArea class="bay"><Painting subject={:bay}/></TugArea>
     if game.stage == :moored {
       <harbor.Title/>

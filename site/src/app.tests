@@ -1,4 +1,5 @@
-import test_tabs { css, open_tab, wait }
+import test_tabs { BrowserTab, css, open_tab, wait }
+import ./helpers { hold_space, open_game }
 
 test "the sea fills the bottom of the window" with test_tabs {
   tab = open_tab("/")
@@ -24,4 +25,31 @@ test "the kite is drawn on the side that it pulls toward" with test_tabs {
   (left, right) =
     (tab.color_at(css("#bay"), 205.0, 174.0), tab.color_at(css("#bay"), 1075.0, 174.0))
   expect right.r > 220 and right.b < 70 and left.b > 150
+}
+
+fn expect_panels_to_fit(tab: BrowserTab, width: Int, height: Int) {
+  boxes = tab.bounding_boxes(css(".panel, .tug, .title"))
+  for i, box in boxes {
+    expect box.x >= 0.0 and box.x + box.width <= F64(width)
+    expect box.y >= 0.0 and box.y + box.height <= F64(height)
+    expect not boxes[..i].any(other => other.overlaps(box))
+  }
+}
+
+test "no panel overlaps another or leaves the window, on any size of screen" with test_tabs {
+  set_time_limit(2m)
+  (width, height) = each((340, 600), (390, 800), (667, 340), (768, 1024), (1280, 800))
+  tab = open_game()
+  tab.resize(width, height)
+  expect_panels_to_fit(tab, width, height)
+  hold_space(tab, 200ms)
+  expect_panels_to_fit(tab, width, height)
+}
+
+test "pressing things at random breaks nothing" with test_tabs {
+  set_time_limit(3m)
+  tab = open_game()
+  tab.resize(360, 640)
+  tab.set_frame_rate(4)
+  tab.run_random_steps(40)
 }

@@ -16,7 +16,7 @@ pub view HowToPlay() {
   <ul class="how-to">
     <li><b>"Hold"</b>" Space or the screen to be pulled toward the kite."</li>
     <li><b>"Steer"</b>" by letting go while the kite is on the wrong side."</li>
-    <li><b>"Wait"</b>" while the arrows are red crosses, or your tug will spill the bath."</li>
+    <li><b>"Wait"</b>" while the arrows are red crosses, or you’ll spill."</li>
   </ul>
 }
 

@@ -20,7 +20,7 @@ pub type Camera {
 }
 
 pub fn Camera.following(tub: Vector, width: F64, height: F64) -> Camera {
-  zoom = min(height / 16.0, width / 11.0)
+  zoom = min(height / 16.0, width / 13.0)
   horizon = height * 0.31
 
   // An upright phone needs more room for the controls under the tub.

@@ -53,3 +53,20 @@ test "pressing things at random breaks nothing" with test_tabs {
   tab.set_frame_rate(4)
   tab.run_random_steps(40)
 }
+
+test "the arrows point at the kite, and turn to red crosses when a tug would spill" with test_tabs {
+  has_tugged = each(false, true)
+  tab = open_game()
+  wait(800ms)
+
+  // The kite is weak out at the side, so it's the third quick tug that would spill.
+  for _ in 0..2 {
+    if has_tugged { tab.press("space") }
+
+    wait(100ms)
+  }
+
+  // The kite is 70 degrees to the right, and the nearest mark is 4.8 meters that way.
+  mark = tab.color_at(css("#bay"), 843.0, 579.0)
+  expect (mark.r, mark.g) == if has_tugged { (232, 48) } else { (255, 255) }
+}

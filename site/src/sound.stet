@@ -18,6 +18,7 @@ action resume() {
   restart if running
 
   context = @audio else return
+  if context.state == :running { return }
 
   // The game can be played in silence, so a refusal needs no message.
   await context.resume() catch _ { return }

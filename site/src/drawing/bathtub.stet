@@ -64,7 +64,8 @@ pub fn Bathtub.draw_as_ghost(self) {
       brush.shape("{porcelain}22", @ring(girth(up), _ => up))
     }
 
-    brush.shape("{bathwater}77", @ring(0.82, _ => 1.0))
+    brush.shape("{porcelain}99", @ring(1.03, _ => 1.0))
+    brush.shape("{bathwater}cc", @ring(0.85, _ => 1.0))
     brush.label("#173753", @see(0.0, 0.0, 1.0), max(@scale() * 0.4, 11.0), "Best")
   })
 }

@@ -28,7 +28,10 @@ pub fn draw_land(scene: Scene, bay: Bay) {
   furthest_first = props.sorted_by(prop => -prop.place.y)
   for prop in furthest_first.filter(prop => prop.place.y > bay.length) { draw_prop(scene, prop) }
 
-  scene.stand(vec2(0.0, bay.length), 0.0, () => draw_finish(scene))
+  // The bunting fades sooner than other things, since the tub may stop just past it.
+  finish = vec2(0.0, bay.length)
+  opacity = 1.0 + scene.camera.ahead_of_tub(finish)
+  scene.brush.faded(opacity, () => scene.stand(finish, 0.0, () => draw_finish(scene)))
   for prop in furthest_first.filter(prop => prop.place.y <= bay.length) { draw_prop(scene, prop) }
 }
 

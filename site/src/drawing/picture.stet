@@ -4,13 +4,13 @@ import ../rules/score { warmth }
 import ./bathtub { Bathtub }
 import ./brush { Brush }
 import ./camera { Camera }
-import ./land { draw_land, draw_shallows }
 import ./frame { Frame }
-import ./spray { draw_spray, draw_wake }
+import ./land { draw_land, draw_shallows }
 import ./rigging { draw_aim, draw_kite, draw_line }
 import ./scene { Scene }
 import ./sea { draw_ropes, draw_sea }
 import ./sky { draw_rain, draw_sky }
+import ./spray { draw_spray, draw_wake }
 import ./weather { weather_on }
 
 pub fn draw_picture(brush: Brush, frame: Frame) {

@@ -19,7 +19,7 @@ fn under_kite(scene: Scene, pose: Pose, kite: Kite) -> Vector {
 fn kite_point(scene: Scene, pose: Pose, ago: F64) -> Point {
   kite = Kite.after(pose.eights_flown - ago)
   x = scene.camera.see(under_kite(scene, pose, kite)).x
-  vec2(x, scene.camera.horizon * (0.66 - 0.17 * kite.lift))
+  vec2(x, scene.camera.horizon - scene.camera.zoom * (1.7 + 0.85 * kite.lift))
 }
 
 pub fn draw_line(scene: Scene, pose: Pose, hands: Point) {
@@ -66,25 +66,34 @@ fn draw_tail(scene: Scene, pose: Pose) {
   }
 }
 
-table cue_color(cue: Cue) -> Str {
-  :ready   => "#ffffff"
-  :risky   => "#ff4d3d"
-  :pulling => "#ffc93c"
-}
-
 // The row of arrows is longer when the kite would pull harder. They turn to crosses while a tug
 // would spill, so that the warning doesn't rest on color alone.
 pub fn draw_aim(scene: Scene, pose: Pose, cue: Cue) {
-  Scene { brush, camera, .. } = scene
   ahead = toward(pose.kite())
-  side = ahead.perpendicular() * 0.7
   spacing = 2.1 * share_of_full(pose.kite().pull(:taut))
-  for i in 0..4 {
-    tip = pose.position + ahead * (3.2 + spacing * (F64(i) + 1.5))
-    width = camera.scale_at(tip) * 0.18
-    for barb in if cue == :risky { [-0.45, 0.45][..] } else { [-0.9][..] } {
-      marks = [tip + ahead * barb - side, tip, tip + ahead * barb + side]
-      brush.line(cue_color(cue), width, marks.map(place => camera.see(place)))
+  for i in reverse 0..4 {
+    place = pose.position + ahead * (3.2 + spacing * (F64(i) + 1.5))
+    match cue {
+      :ready => draw_arrow(scene, "#ffffff", place, ahead)
+      :pulling => draw_arrow(scene, "#ffc93c", place, ahead)
+      :risky => draw_cross(scene, place)
     }
   }
+}
+
+fn draw_arrow(scene: Scene, color: Str, tip: Vector, ahead: Vector) {
+  Scene { brush, camera, .. } = scene
+  (back, side) = (tip - ahead * 0.9, ahead.perpendicular() * 0.7)
+  arrow = [back - side, tip, back + side].map(place => camera.see(place))
+  brush.line("#17375344", camera.scale_at(tip) * 0.28, arrow)
+  brush.line(color, camera.scale_at(tip) * 0.18, arrow)
+}
+
+fn draw_cross(scene: Scene, place: Vector) {
+  scene.stand(place, 0.0, size: 0.24, () => {
+    for (color, width) in [("#ffffff", 1.2), ("#e8301f", 0.75)] {
+      scene.brush.line(color, width, [vec2(-1.0, -0.8), vec2(1.0, 0.8)])
+      scene.brush.line(color, width, [vec2(-1.0, 0.8), vec2(1.0, -0.8)])
+    }
+  })
 }

@@ -1,5 +1,7 @@
+import json
 import test_tabs { css }
-import ./helpers { cross_without_steering, open_game, save_best, shown }
+import ./helpers { cross_without_steering, hold_space, open_game, save_best, shown }
+import ./rules/replay { Replay }
 
 with test_tabs
 
@@ -23,6 +25,21 @@ test "a worse crossing leaves the best alone" {
   expect tab.has_text(css(".result"), "Your best is 2,200.")
   tab.press("r")
   expect shown(tab, ".best") == "Best 2,200. All your ducks are in a row."
+}
+
+test "what's saved replays to the same score, even after an abandoned try" {
+  set_time_limit(3m)
+  tab = open_game()
+  hold_space(tab, 300ms)
+  tab.press("r")
+  cross_without_steering(tab)
+  text = tab.stored(:local, "bathtub-logbook") else panic("nothing was saved")
+  stored = json.decode<Logbook>(text)
+  best = stored.best(:morning) else panic("the course has no best")
+  var replay = Replay(Course.morning.bay(), best.recording)
+  for _ in 0..best.score.ticks { replay.advance() }
+
+  expect replay.voyage.stage == :arrived and replay.voyage.score() == best.score
 }
 
 test "a logbook with more cups than a bath holds is ignored" {

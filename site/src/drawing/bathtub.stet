@@ -30,8 +30,8 @@ fn Bathtub.ring(self, size: F64, height_at: fn(F64) -> F64) -> List<Point> {
   })
 }
 
-fn Bathtub.water_height(self, along: F64) -> F64 {
-  (F64(@bath.level()) - F64(@bath.tilt) * along / half_length) / F64(rim_height)
+fn water_height(bath: Bath, along: F64) -> F64 {
+  (F64(bath.level()) - F64(bath.tilt) * along / half_length) / F64(rim_height)
 }
 
 fn Bathtub.ball(self, color: Str, at: Point, radius: F64) {
@@ -49,7 +49,7 @@ pub fn Bathtub.draw(self, warmth: F64, draw_line_from: fn(Point)) {
   @draw_hull()
   @draw_water()
   @draw_taps()
-  draw_duck(@scene.brush, @see(0.95, 0.4, @water_height(0.95)), @scale() * 0.6, 0.0)
+  draw_duck(@scene.brush, @see(0.95, 0.4, water_height(@bath, 0.95)), @scale() * 0.6, 0.0)
   draw_steam(@scene.brush, @see(0.3, 0.0, 1.4), @scale(), warmth, @scene.seconds)
   draw_line_from(@hands())
   @draw_limbs()
@@ -97,11 +97,11 @@ fn Bathtub.draw_water(self) {
   opening = @ring(0.88, _ => 1.0)
   brush.shape("#d3e3ec", opening)
   brush.inside(opening, () => {
-    brush.shape(bathwater, @ring(0.88, along => @water_height(along)))
+    brush.shape(bathwater, @ring(0.88, along => water_height(@bath, along)))
     for i in 0..14 {
       seed = F64(i)
       (along, across) = (scatter(seed) * 2.8 - 1.4, scatter(seed + 0.5) * 1.6 - 0.8)
-      bubble = @see(along, across, @water_height(along))
+      bubble = @see(along, across, water_height(@bath, along))
       @ball("#ffffffcc", bubble, 0.06 + 0.08 * scatter(seed + 0.2))
     }
   })

@@ -2,6 +2,7 @@
 import widgets/shortcuts { Command }
 import ./game
 import ./saved
+import ./sound
 
 pub type Shortcut = pause | start_over | mute
 
@@ -26,6 +27,8 @@ fn run_shortcut(event: KeyEvent) {
 
 // Outside a dialog, Space always works the line, whichever button has the focus.
 pub fn key_down(event: KeyEvent) {
+  if event.key is " " | "Enter" { sound.wake() }
+
   match event.key {
     " " => if not event.repeat { game.press(:space_bar) }
     "Escape" => if not event.repeat { game.pause() }
@@ -47,14 +50,26 @@ pub fn key_up(event: KeyEvent) {
   if event.key == "Enter" { game.release(:enter_key) }
 }
 
+fn pointer_down(event: PointerEvent) {
+  if event.button != 0 { return }
+
+  game.press(:pointer(event.id))
+  if not event.touch { sound.wake() }
+}
+
+fn pointer_up(event: PointerEvent) {
+  game.release(:pointer(event.id))
+  sound.wake()
+}
+
 // Pressing anywhere in this holds the line.
 pub view TugArea(children: view(), ...div) {
   <div
     ...
-    on.pointerdown={if event.button == 0 { game.press(:pointer(event.id)) }}
+    on.pointerdown={pointer_down(event)}
     // Having this handler makes the area follow a pointer that's dragged out of it.
     on.pointermove={}
-    on.pointerup={game.release(:pointer(event.id))}
+    on.pointerup={pointer_up(event)}
     on.pointercancel={game.release(:pointer(event.id))}
     on.contextmenu.prevent={}
   >

@@ -26,8 +26,9 @@ pub var ghost: Ghost? = none
 pub var splashes = Splashes {}
 pub var seconds_shown = 0.0
 pub var is_paused = false
-var seconds_ashore = 0.0
 pub var is_new_best = false
+
+var seconds_ashore = 0.0
 var recording = Recording {}
 var grip = Grip()
 var unplayed_seconds = 0.0
@@ -58,15 +59,8 @@ pub fn pause() {
 
 pub fn resume() { @is_paused = false }
 
-pub fn press(holder: Holder) {
-  @grip.press(holder)
-  sound.wake()
-}
-
-pub fn release(holder: Holder) {
-  @grip.release(holder)
-  sound.wake()
-}
+pub fn press(holder: Holder) { @grip.press(holder) }
+pub fn release(holder: Holder) { @grip.release(holder) }
 
 task play {
   run while not @is_paused

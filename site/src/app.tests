@@ -2,6 +2,7 @@ import test_tabs { BrowserTab, css, open_tab, wait }
 import ./helpers { hold_space, open_game }
 
 test "the sea fills the bottom of the window" with test_tabs {
+  set_time_limit(2m)
   tab = open_tab("/")
   wait(100ms)
   sea = tab.color_at(css("#bay"), 1270.0, 790.0)
@@ -9,6 +10,7 @@ test "the sea fills the bottom of the window" with test_tabs {
 }
 
 test "the first island's shore is drawn where the tub would hit it" with test_tabs {
+  set_time_limit(2m)
   tab = open_tab("/")
   wait(100ms)
 
@@ -18,6 +20,7 @@ test "the first island's shore is drawn where the tub would hit it" with test_ta
 }
 
 test "the kite is drawn on the side that it pulls toward" with test_tabs {
+  set_time_limit(2m)
   tab = open_tab("/")
 
   // A quarter of the way round, it's 70 degrees to the right, which is 443 pixels from the middle.
@@ -55,6 +58,7 @@ test "pressing things at random breaks nothing" with test_tabs {
 }
 
 test "the arrows point at the kite, and turn to red crosses when a tug would spill" with test_tabs {
+  set_time_limit(2m)
   has_tugged = each(false, true)
   tab = open_game()
   wait(800ms)

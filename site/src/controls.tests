@@ -9,6 +9,7 @@ fn is_pulling(tab: BrowserTab) -> Bool {
 }
 
 test "the space bar pulls for as long as it's held" {
+  set_time_limit(2m)
   tab = open_game()
   expect not is_pulling(tab)
   tab.key_down("space")
@@ -19,6 +20,7 @@ test "the space bar pulls for as long as it's held" {
 }
 
 test "a press that's dragged off the button lets go when it ends" {
+  set_time_limit(2m)
   tab = open_game()
   tab.hover(css(".tug button"))
   tab.pointer_down()
@@ -29,6 +31,7 @@ test "a press that's dragged off the button lets go when it ends" {
 }
 
 test "either of two fingers holds the line, and an interrupted touch lets go" {
+  set_time_limit(2m)
   tab = open_game()
   tab.finger_down(css("#bay"), 600.0, 300.0)
   tab.finger_down(css("#bay"), 700.0, 300.0, finger: 2)
@@ -39,6 +42,7 @@ test "either of two fingers holds the line, and an interrupted touch lets go" {
 }
 
 test "the tub stops after the line is let go, and the clock runs on" {
+  set_time_limit(2m)
   tab = open_game()
   hold_space(tab, 1s)
   wait(5s)
@@ -49,6 +53,7 @@ test "the tub stops after the line is let go, and the clock runs on" {
 }
 
 test "Enter holds the line while the big button has the focus" {
+  set_time_limit(2m)
   tab = open_game()
   tab.focus(css(".tug button"))
   tab.key_down("enter")

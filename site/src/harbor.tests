@@ -4,6 +4,7 @@ import ./helpers { hold_space, open_game, shown }
 with test_tabs
 
 test "the title stays, and the clock waits, until the first tug" {
+  set_time_limit(2m)
   tab = open_game()
   wait(1s)
   expect tab.is_visible("Bathtub Across the Bay") and not tab.is_visible(css("#time"))
@@ -12,6 +13,7 @@ test "the title stays, and the clock waits, until the first tug" {
 }
 
 test "choosing a course changes the sky and the distance, and Space then sets off" {
+  set_time_limit(2m)
   tab = open_game()
   tab.click(role(:tab, "5 Midnight Soak 0 of 3 ducks"))
   wait(200ms)

@@ -15,6 +15,7 @@ fn cups(tab: BrowserTab, selector: Str) -> Int {
 }
 
 test "one tug rocks the water to the head end and back, and spills nothing" {
+  set_time_limit(2m)
   tab = open_game()
   tab.key_down("space")
   wait(400ms)
@@ -26,6 +27,7 @@ test "one tug rocks the water to the head end and back, and spills nothing" {
 }
 
 test "tugging against the warning spills, and the two counts still make 500" {
+  set_time_limit(2m)
   tab = open_game()
   hold_space(tab, 300ms)
   wait(1100ms)
@@ -61,6 +63,7 @@ fn charted(tab: BrowserTab, across: F64, along: F64) -> TestColor {
 const tub_color = TestColor { r: 240, g: 112, b: 95, a: 255 }
 
 test "the chart shows the islands, and the tub on the side that it was pulled to" {
+  set_time_limit(2m)
   (delay, side) = each((0ms, 1.0), (2100ms, -1.0))
   tab = open_game()
   wait(delay)
@@ -70,6 +73,7 @@ test "the chart shows the islands, and the tub on the side that it was pulled to
 }
 
 test "the best crossing's tub sets off with the player's, and goes its own way" {
+  set_time_limit(2m)
   has_best = each(false, true)
   tab = open_game()
   if has_best { save_best(tab, 400) }

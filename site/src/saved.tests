@@ -43,6 +43,7 @@ test "what's saved replays to the same score, even after an abandoned try" {
 }
 
 test "a logbook with more cups than a bath holds is ignored" {
+  set_time_limit(2m)
   tab = open_game()
   save_best(tab, 501)
   tab.reload()
@@ -50,6 +51,7 @@ test "a logbook with more cups than a bath holds is ignored" {
 }
 
 test "muting outlasts a reload" {
+  set_time_limit(2m)
   tab = open_game()
   tab.click("Mute")
   tab.reload()

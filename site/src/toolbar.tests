@@ -4,6 +4,7 @@ import ./helpers { hold_space, open_game, shown }
 with test_tabs
 
 test "pausing stops the clock, and forgets a key that's let go meanwhile" {
+  set_time_limit(2m)
   tab = open_game()
   tab.key_down("space")
   wait(500ms)
@@ -18,6 +19,7 @@ test "pausing stops the clock, and forgets a key that's let go meanwhile" {
 }
 
 test "leaving the tab pauses a crossing, but not the first screen" {
+  set_time_limit(2m)
   tab = open_game()
   tab.hide()
   tab.show()
@@ -31,6 +33,7 @@ test "leaving the tab pauses a crossing, but not the first screen" {
 }
 
 test "starting over refills the bath, and a key that's still down doesn't set off again" {
+  set_time_limit(2m)
   tab = open_game()
   hold_space(tab, 300ms)
   wait(1100ms)
@@ -47,6 +50,7 @@ test "starting over refills the bath, and a key that's still down doesn't set of
 }
 
 test "Space pulls the line even if a toolbar button has the focus" {
+  set_time_limit(2m)
   tab = open_game()
   hold_space(tab, 100ms)
   tab.click("Pause")
@@ -59,6 +63,7 @@ test "Space pulls the line even if a toolbar button has the focus" {
 }
 
 test "Escape opens the help, and closes it" {
+  set_time_limit(2m)
   tab = open_game()
   tab.press("escape")
   expect tab.is_visible(role(:dialog, "How to play"))

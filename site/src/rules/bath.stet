@@ -47,6 +47,9 @@ pub fn Bath.new() -> Bath {
 pub fn Bath.level(self) -> Int { @remaining * depth_per_cup }
 
 pub fn Bath.height_at(self, end: End) -> Int {
+  // Only the end that the water is piled against can reach the rim.
+  claim if result >= rim_height { @tilt != 0 and (end == :head) == (@tilt > 0) }
+
   match end {
     :head => @level() + @tilt
     :taps => @level() - @tilt
@@ -89,8 +92,12 @@ pub fn Bath.overflow(edit self) -> Spill {
   claim (result.taps > 0) == (old @height_at(:taps) > rim_height)
   claim @remaining == old @remaining - result.total()
 
+  // Each cup lowers the end that it leaves from, and the water goes on moving as it was.
+  claim @tilt == old @tilt - (result.head - result.taps) * tilt_per_cup and @flow == old @flow
+
   // Every cup that goes, even the last, had some of its water above the rim.
-  claim if result.total() > 0 { @is_brimming() }
+  claim if result.head > 0 { @is_brimming_at(:head) }
+  claim if result.taps > 0 { @is_brimming_at(:taps) }
 
   // A bather who keeps the water flat loses none of it.
   claim if old @tilt == 0 { identical(self, old self) }
@@ -113,19 +120,50 @@ pub fn Bath.overflow(edit self) -> Spill {
 // The height of the water at its higher end.
 pub fn Bath.crest(self) -> Int { max(@height_at(:head), @height_at(:taps)) }
 
-// Whether one more cup at the higher end would stand above the rim.
-pub spec fn Bath.is_brimming(self) -> Bool { @crest() + depth_per_cup + tilt_per_cup > rim_height }
+// Whether one more cup at this end would stand above the rim.
+pub spec fn Bath.is_brimming_at(self, end: End) -> Bool {
+  @height_at(end) + depth_per_cup + tilt_per_cup > rim_height
+}
 
 pub spec fn Bath.is_still(self) -> Bool { @tilt == 0 and @flow == 0 }
 
-const ticks_per_rock = 84
+// A claim can't call a method that edits, so these three give the bath that each one would leave.
+pub fn Bath.jolted(self, push: Flow) -> Bath {
+  var bath = self
+  bath.jolt(push)
+  bath
+}
+
+pub fn Bath.tugged(self, strength: Strength) -> Bath {
+  var bath = self
+  bath.tug(strength)
+  bath
+}
+
+pub fn Bath.rocked(self) -> Bath {
+  var bath = self
+  bath.rock()
+  bath
+}
+
+pub const ticks_per_rock = 84
+
+// Whether the water would rise above the rim if it were left to rock for this many ticks.
+pub spec fn Bath.tops_rim_within(self, ticks: Int) -> Bool {
+  ticks > 0 and (@rocked().crest() > rim_height or @rocked().tops_rim_within(ticks - 1))
+}
 
 // Whether any water would go overboard in the swing that follows a tug of this strength. Later
 // swings are smaller.
 pub fn Bath.would_spill(self, strength: Strength) -> Bool {
+  claim result == @tugged(strength).tops_rim_within(ticks_per_rock)
+
   var trial = copy self
   trial.tug(strength)
-  for _ in 0..ticks_per_rock {
+  for tick in 0..ticks_per_rock {
+    invariant trial.tops_rim_within(ticks_per_rock - tick)
+      == @tugged(strength).tops_rim_within(ticks_per_rock)
+
     trial.rock()
     if trial.crest() > rim_height { return true }
   }

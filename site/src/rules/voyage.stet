@@ -1,5 +1,5 @@
 // One crossing of the bay, which brings the kite, the tub and the bath together.
-import ./bath { Bath, Spill, fastest_flow }
+import ./bath { Bath, Flow, Spill, fastest_flow, rim_height, ticks_per_rock }
 import ./bay { Bay }
 import ./kite { Kite, Line, Strength }
 import ./score { Score, Ticks }
@@ -43,26 +43,76 @@ pub fn Voyage.meters_to_go(self) -> Int {
 pub type Cue = ready | risky | pulling
 
 pub fn Voyage.cue(self) -> Cue {
+  claim (result == :pulling) == (@line == :taut)
+
   if @line == :taut { return :pulling }
   if @bath.would_spill(@kite().pull(:taut)) { :risky } else { :ready }
+}
+
+// The warning comes true. This plays the tug that the player would make now, held for any time, and
+// follows the water through one rock. The cue doesn't foresee a bump or the finish.
+pub fn cue_comes_true(take voyage: Voyage, ticks_held: Int) -> Bool {
+  require voyage.line == :slack and ticks_held > 0
+  claim result
+
+  cue = voyage.cue()
+  for tick in 0..ticks_per_rock {
+    invariant if tick == 0 {
+      identical(voyage, old voyage)
+    } else {
+      (cue == :risky) == voyage.bath.tops_rim_within(ticks_per_rock - tick)
+        and voyage.stage != :moored
+        and (tick > ticks_held or voyage.line == :taut)
+    }
+
+    if voyage.stage == :arrived { return true }
+
+    events = voyage.advance(if tick < ticks_held { :taut } else { :slack })
+    if events.bump != 0.0 { return true }
+    if events.spill.total() > 0 { return cue == :risky }
+  }
+
+  cue == :ready
 }
 
 // Plays one tick, with the line as the player is holding it.
 pub fn Voyage.advance(edit self, line: Line) -> Events {
   spec is_towing = line == :taut and old @stage != :arrived
+  spec is_crossing = old @stage == :under_way or result.tug > 0
 
   // A slack line never pulls. The tub only glides, wherever the kite is.
   claim if not is_towing { identical(@tub, old @tub.glide(@bay).tub) }
   claim if is_towing { identical(@tub, old @tub.towed_by(@kite()).glide(@bay).tub) }
   claim (result.tug > 0) == (is_towing and old @line == :slack)
 
-  // Water leaves only as a spill that's reported, and only while it's within a cup of the rim.
+  // The tug is as strong as the kite's pull, and the bump as hard as the tub hit.
+  spec towed = if is_towing { old @tub.towed_by(@kite()) } else { old @tub }
+  spec impact = towed.glide(old @bay).impact
+  claim if result.tug > 0 { result.tug == old @kite().pull(:taut) }
+  claim identical(result.bump, if not is_crossing or impact < gentlest_bump { 0.0 } else { impact })
+
+  // Water leaves only as a spill that's reported.
   claim @bath.remaining == old @bath.remaining - result.spill.total()
-  claim if result.spill.total() > 0 { @bath.is_brimming() }
+
+  // The wave is the water once this tick has moved it. It leaves an end exactly if it's above the
+  // rim there, and otherwise it stays just as it is.
+  spec wave = (old @bath).tugged(result.tug).jolted(push_from(result.bump)).rocked()
+  claim (result.spill.head > 0) == (is_crossing and wave.height_at(:head) > rim_height)
+  claim (result.spill.taps > 0) == (is_crossing and wave.height_at(:taps) > rim_height)
+  claim if is_crossing and result.spill.total() == 0 { identical(@bath, wave) }
+
+  // However big the wave, no end is drained to as much as a cup below the rim.
+  claim if result.spill.head > 0 { @bath.is_brimming_at(:head) }
+  claim if result.spill.taps > 0 { @bath.is_brimming_at(:taps) }
 
   // Still water stays still unless there's a tug or a bump.
   claim if old @bath.is_still() and result.tug == 0 and result.bump == 0.0 {
     identical(@bath, old @bath)
+  }
+
+  // Each pull starts still water rocking.
+  claim if old @bath.is_still() and result.tug > 0 and result.bump == 0.0 {
+    @bath.tilt > 0 and @bath.flow > 0
   }
 
   // Nothing that happens after the finish can change the result.
@@ -103,7 +153,14 @@ fn Voyage.move_tub(edit self) -> F64 {
   @tub = glide.tub
   if glide.impact < gentlest_bump { return 0.0 }
 
-  // The tub stops short, and its water carries on toward the taps.
-  @bath.jolt(-(glide.impact * flow_per_impact).to_int_clamped(0, fastest_flow))
+  @bath.jolt(push_from(glide.impact))
   glide.impact
+}
+
+// The tub stops short, and its water carries on toward the taps.
+pub fn push_from(bump: F64) -> Flow {
+  claim result <= 0
+  claim if bump == 0.0 { result == 0 }
+
+  -(bump * flow_per_impact).to_int_clamped(0, fastest_flow)
 }

@@ -38,6 +38,22 @@ test "the second pull spills or not by its timing" {
   expect (voyage.bath.spilled > 0) == is_wet
 }
 
+// cue_comes_true proves this for one rock of the water, and this follows it for five.
+test "the cue for a second tug is right at every tick, wherever the kite is" {
+  var voyage = Voyage(open_water, kite_ticks: each(0..8) * 15), cues = Set<Cue>()
+  hold(edit voyage, :taut, 1)
+  for _ in 0..300 {
+    hold(edit voyage, :slack, 1)
+    var tugged = copy voyage
+    hold(edit tugged, :taut, 1)
+    hold(edit tugged, :slack, 420)
+    expect voyage.cue() == if tugged.bath.spilled > 0 { :risky } else { :ready }
+    cues.add(voyage.cue())
+  }
+
+  expect cues.has(:risky) and cues.has(:ready)
+}
+
 test "running into an island throws water over the taps" {
   wall = Island { center: vec2(0.0, 70.0), radius: 40.0, scenery: :rocks }
   var voyage = Voyage(Bay { ..open_water, islands: [wall] }), events = Events {}
@@ -53,4 +69,11 @@ test "the kite's path is the same whatever the player does" (lines: List<Line>) 
     hold(edit idle, :slack, 7)
     expect played.kite() == idle.kite()
   }
+}
+
+test push_from {
+  0.0  => 0
+  0.6  => -1920
+  5.0  => -16_000
+  40.0 => -27_000
 }

@@ -1,7 +1,7 @@
 // How the tub moves over the bay, one tick at a time.
 import vectors { vec2 }
 import ./bay { Bay, Vector, half_width }
-import ./kite { Kite, share_of_full }
+import ./kite { Bearing, Kite, share_of_full, widest_bearing }
 
 pub const ticks_per_second = 60
 pub const tick_seconds = 1.0 / F64(ticks_per_second)
@@ -20,9 +20,16 @@ pub data Tub { position: Vector = vec2(0.0, 0.0), velocity: Vector = vec2(0.0, 0
 // A vector of one meter that points at the kite.
 pub fn toward(kite: Kite) -> Vector { vec2(kite.radians().sin(), kite.radians().cos()) }
 
+// The velocity that the tub gains in one tick on a taut line.
+pub fn gain_at(bearing: Bearing) -> Vector {
+  kite = Kite { bearing, lift: 0.0 }
+  toward(kite) * (hardest_acceleration * share_of_full(kite.pull(:taut)) * tick_seconds)
+}
+
 pub fn Tub.towed_by(self, kite: Kite) -> Tub {
-  gain = hardest_acceleration * share_of_full(kite.pull(:taut)) * tick_seconds
-  Tub { ..self, velocity: @velocity + toward(kite) * gain }
+  claim identical(result, Tub { ..self, velocity: @velocity + gain_at(kite.bearing) })
+
+  Tub { ..self, velocity: @velocity + gain_at(kite.bearing) }
 }
 
 // The impact is the speed at which the tub ran into something, or 0 if it didn't.
@@ -54,4 +61,51 @@ fn Glide.bounce(edit self, outward: Vector, overlap: F64) {
   @tub.velocity += outward * (closing_speed * (1.0 + bounciness))
   @tub.velocity *= speed_kept_while_scraping
   @impact = max(@impact, closing_speed)
+}
+
+// Whether the gain points at the kite, to a millionth of a degree.
+pub fn is_aimed_at_kite(bearing: Bearing) -> Bool {
+  gain = gain_at(bearing)
+  gain.x.atan2(gain.y).to_degrees().is_near(F64(bearing) / 10.0, 0.000001)
+}
+
+pub proof fn gains_more_speed_nearer_downwind(nearer: Bearing, wider: Bearing) {
+  require nearer.abs() < wider.abs()
+  claim gain_at(nearer).length() > gain_at(wider).length()
+  decreases wider.abs()
+
+  prove is_every_gain_right and check_every_gain()
+  prove is_gain_right(nearer) and is_gain_right(wider)
+
+  if nearer.abs() < wider.abs() - 1 { gains_more_speed_nearer_downwind(nearer, wider.abs() - 1) }
+}
+
+pub proof fn gains_speed_toward_the_kite(bearing: Bearing) {
+  claim gain_at(bearing).length() > 0.0 and is_aimed_at_kite(bearing)
+
+  prove is_every_gain_right and check_every_gain()
+  prove is_gain_right(bearing)
+}
+
+// The prover can't follow a sine, so for those two proofs the build tries all 1,401 bearings.
+const is_every_gain_right: Bool = check_every_gain()
+
+fn check_every_gain() -> Bool {
+  claim result == every bearing in -widest_bearing..=widest_bearing { is_gain_right(bearing) }
+
+  for bearing in -widest_bearing..=widest_bearing {
+    invariant every tried in -widest_bearing..bearing { is_gain_right(tried) }
+
+    if not is_gain_right(bearing) { return false }
+  }
+
+  true
+}
+
+fn is_gain_right(bearing: Bearing) -> Bool {
+  speed = gain_at(bearing).length()
+  is_aimed_at_kite(bearing)
+    and speed > 0.0
+    and speed == gain_at(bearing.abs()).length()
+    and (bearing == 0 or speed < gain_at(bearing.abs() - 1).length())
 }

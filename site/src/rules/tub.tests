@@ -15,6 +15,17 @@ test "the tub is towed toward the kite, and hardest downwind" {
   expect left.x.is_near(-5.915, 0.001) and left.y.is_near(10.245, 0.001)
 }
 
+test "at every bearing, a tub gains the same whether it's moving or not" {
+  velocity = each(vec2(0.0, 0.0), vec2(-4.0, 7.0))
+  for bearing in -700..=700 {
+    degrees = F64(bearing) / 10.0
+    speed = 13.0 / 60.0 * (1.0 - degrees * degrees / 10_000.0)
+    expected = vec2(degrees.to_radians().sin(), degrees.to_radians().cos()) * speed
+    towed = Tub { velocity }.towed_by(Kite { bearing, lift: 0.5 })
+    expect (towed.velocity - velocity - expected).length() < 1e-12
+  }
+}
+
 test "a gliding tub slows down, and keeps its direction" {
   glide = Tub { velocity: vec2(3.0, 6.0) }.glide(one_island)
   expect glide.impact == 0.0

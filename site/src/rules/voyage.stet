@@ -67,8 +67,20 @@ pub fn cue_comes_true(take voyage: Voyage, ticks_held: Int) -> Bool {
 
     if voyage.stage == :arrived { return true }
 
+    spec before = if tick == 0 {
+      voyage.bath.tugged(voyage.kite().pull(:taut))
+    } else {
+      voyage.bath
+    }
+
+    prove (cue == :risky) == before.tops_rim_within(ticks_per_rock - tick)
     events = voyage.advance(if tick < ticks_held { :taut } else { :slack })
     if events.bump != 0.0 { return true }
+
+    // These steps only make the proof quicker.
+    prove identical(before.tugged(0), before) and identical(before.jolted(0), before)
+    prove (events.spill.total() > 0) == (before.rocked().crest() > rim_height)
+    prove if events.spill.total() == 0 { identical(voyage.bath, before.rocked()) }
     if events.spill.total() > 0 { return cue == :risky }
   }
 

@@ -44,6 +44,24 @@ test "however it's steered, the tub stays afloat and can still arrive" (
   expect voyage.stage == :arrived
 }
 
+test "at every tick the tub is afloat, and on a slack line it's no faster than it was" (
+  course: Course,
+  spells: [u8; 40],
+) {
+  var voyage = Voyage(course.bay())
+  for i, ticks in spells {
+    line: Line = if i % 2 == 0 { :slack } else { :taut }
+
+    // The pulls last a second or more, so that the tub gets among the islands.
+    for _ in 0..Int(ticks) + if line == :taut { 60 } else { 0 } {
+      speed = voyage.tub.velocity.length()
+      _ = voyage.advance(line)
+      expect is_afloat(voyage)
+      expect line == :taut or voyage.tub.velocity.length() <= speed
+    }
+  }
+}
+
 // Searches for a good crossing, with hands no quicker than a person's: it changes the line at most
 // three times a second.
 fn well_played(course: Course) -> Score {

@@ -35,11 +35,31 @@ pub fn Tub.towed_by(self, kite: Kite) -> Tub {
 // The impact is the speed at which the tub ran into something, or 0 if it didn't.
 pub data Glide { tub: Tub, impact: F64 = 0.0 }
 
+// Whether a tub at this place would touch no island and no rope.
+pub spec fn is_open_water(bay: Bay, place: Vector) -> Bool {
+  place.x.abs() + tub_radius - half_width <= 0.0
+    and every island in bay.islands { tub_radius - island.distance_to(place) <= 0.0 }
+}
+
 // Where the tub's own speed takes it, against the drag of the sea.
 pub fn Tub.glide(self, bay: Bay) -> Glide {
+  // In open water it feels nothing but the drag.
+  spec slowed = @velocity * speed_kept_each_tick
+  spec drifted = Tub { position: @position + slowed * tick_seconds, velocity: slowed }
+  spec is_clear = is_open_water(bay, drifted.position)
+  claim if is_clear { identical(result, Glide { tub: drifted }) }
+
+  // So it gains no speed, either across the bay or along it. No tub comes near these limits.
+  claim if is_clear and @velocity.x.abs() <= 1000.0 and @velocity.y.abs() <= 1000.0 {
+    result.tub.velocity.x.abs() <= @velocity.x.abs()
+      and result.tub.velocity.y.abs() <= @velocity.y.abs()
+  }
+
   velocity = @velocity * speed_kept_each_tick
   var glide = Glide { tub: Tub { position: @position + velocity * tick_seconds, velocity } }
   for island in bay.islands {
+    invariant if is_clear { identical(glide, Glide { tub: drifted }) }
+
     overlap = tub_radius - island.distance_to(glide.tub.position)
     if overlap > 0.0 {
       glide.bounce((glide.tub.position - island.center).normalize_or_zero(), overlap)

@@ -22,6 +22,8 @@ pub fn Logbook.ducks(self, course: Course) -> Int {
 // Keeps the entry if it's the course's first, or beats its best, and returns whether it did.
 pub fn Logbook.add(edit self, course: Course, entry: Entry) -> Bool {
   claim @best(course) is some(best) and best.score.points() >= entry.score.points()
+  claim result != (old @best(course) is some(best) and best.score.points() >= entry.score.points())
+  claim every other: Course { other == course or @best(other) == old @best(other) }
   claim if result { @best(course) == entry } else { identical(self, old self) }
 
   // No best score is ever lost or lowered, on any course.

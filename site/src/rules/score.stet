@@ -28,7 +28,12 @@ pub fn Score.time_points(self) -> Int {
   max(warm_seconds * 10 - tenths(@ticks), 0) * points_per_second / 10
 }
 
-pub fn Score.points(self) -> Int { @bath_points() + @time_points() }
+pub fn Score.points(self) -> Int {
+  // It's 2 points for each cup, and 2 for each tenth of a second under 90. A tenth is 6 ticks.
+  claim result == 2 * @cups + 2 * max(900 - @ticks / 6, 0)
+
+  @bath_points() + @time_points()
+}
 
 pub proof fn doing_better_never_scores_less(better: Score, worse: Score) {
   require better.ticks <= worse.ticks and better.cups >= worse.cups

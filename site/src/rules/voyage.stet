@@ -28,7 +28,12 @@ pub type Voyage {
 // What there was to see and hear in one tick.
 pub data Events { tug: Strength = 0, bump: F64 = 0.0, spill: Spill = Spill {} }
 
-pub fn Voyage.new(take bay: Bay, kite_ticks: Int = 0) -> Voyage { Voyage { bay, kite_ticks } }
+pub fn Voyage.new(take bay: Bay, kite_ticks: Int = 0) -> Voyage {
+  claim result.stage == :moored and result.ticks == 0 and result.line == :slack
+  claim result.bath.remaining == 500 and result.bath.spilled == 0 and result.bath.is_still()
+
+  Voyage { bay, kite_ticks }
+}
 
 pub fn Voyage.eights_flown(self) -> F64 { F64(@kite_ticks) / F64(@bay.ticks_per_eight) }
 pub fn Voyage.kite(self) -> Kite { Kite.after(@eights_flown()) }
@@ -95,6 +100,7 @@ pub fn Voyage.advance(edit self, line: Line) -> Events {
   // A slack line never pulls. The tub only glides, wherever the kite is.
   claim if not is_towing { identical(@tub, old @tub.glide(@bay).tub) }
   claim if is_towing { identical(@tub, old @tub.towed_by(@kite()).glide(@bay).tub) }
+  claim (@line == :taut) == is_towing
   claim (result.tug > 0) == (is_towing and old @line == :slack)
 
   // The tug is as strong as the kite's pull, and the bump as hard as the tub hit.
@@ -126,6 +132,18 @@ pub fn Voyage.advance(edit self, line: Line) -> Events {
   claim if old @bath.is_still() and result.tug > 0 and result.bump == 0.0 {
     @bath.tilt > 0 and @bath.flow > 0
   }
+
+  // The clock counts each tick from the first tug until the tub reaches the far beach.
+  claim @ticks == old @ticks + if is_crossing { 1 } else { 0 }
+  claim if is_crossing {
+    @stage == if @tub.position.y >= @bay.length { :arrived } else { :under_way }
+  } else {
+    @stage == old @stage
+  }
+
+  // The kite flies on by itself, whatever the player does.
+  claim @kite_ticks == (old @kite_ticks + 1).floor_mod(@bay.ticks_per_eight)
+  claim identical(@bay, old @bay)
 
   // Nothing that happens after the finish can change the result.
   claim if old @stage == :arrived {

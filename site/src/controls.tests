@@ -1,4 +1,4 @@
-import test_tabs { BrowserTab, css, wait }
+import test_tabs { BrowserTab, css, role, wait }
 import ./helpers { hold_space, open_game, shown }
 
 with test_tabs
@@ -60,4 +60,55 @@ test "Enter holds the line while the big button has the focus" {
   expect is_pulling(tab)
   tab.key_up("enter")
   expect not is_pulling(tab)
+}
+
+test "with a key and a finger both down, the line is slack once both are lifted" {
+  set_time_limit(2m)
+  is_key_first = each(false, true)
+  tab = open_game()
+  tab.key_down("space")
+  tab.finger_down(css("#bay"), 600.0, 300.0)
+  if is_key_first { tab.key_up("space") } else { tab.finger_up() }
+  expect is_pulling(tab)
+  if is_key_first { tab.finger_up() } else { tab.key_up("space") }
+  expect not is_pulling(tab)
+}
+
+test "a right click doesn't tug, and a left click does" {
+  set_time_limit(2m)
+  tab = open_game()
+  tab.right_click(css(".tug button"))
+  wait(200ms)
+  expect not tab.is_visible(css("#time"))
+  tab.click(css(".tug button"))
+  wait(200ms)
+  expect shown(tab, "#time") == "0.2 s"
+}
+
+// Tabbing past the last button takes the focus out of the page. The window gets a `blur` but stays
+// in view, as it does when the player turns to another window.
+fn leave_window(tab: BrowserTab) {
+  tab.focus(css(".toolbar button:last-of-type"))
+  tab.press("tab")
+}
+
+test "leaving the window pauses, and lets go of a key whose release is never heard" {
+  set_time_limit(2m)
+  tab = open_game()
+  tab.key_down("space")
+  expect is_pulling(tab)
+  leave_window(tab)
+  wait(500ms)
+  expect tab.is_visible(role(:dialog, "Paused")) and shown(tab, "#time") == "0.2 s"
+  tab.click("Back to the bath")
+  expect not is_pulling(tab)
+}
+
+test "leaving the window lets go on the first screen too, where nothing pauses" {
+  set_time_limit(2m)
+  tab = open_game()
+  tab.key_down("space")
+  leave_window(tab)
+  expect not is_pulling(tab)
+  expect tab.is_visible(css("h1")) and not tab.is_visible(role(:dialog))
 }

@@ -9,6 +9,9 @@ pub const ripple_seconds = 1.5
 pub const slop_seconds = 1.4
 const gravity = 11.0
 
+// Spills that are closer together than this belong to one wave.
+const wave_gap_seconds = 0.1
+
 pub data Ripple { place: Vector, size: F64, age: F64 = 0.0 }
 
 // There's one drop for each cup.
@@ -21,6 +24,26 @@ pub data Splashes { ripples: List<Ripple> = [], drops: List<Drop> = [], slop: Sl
 
 // Follows one tick of a voyage. The tub's taps point along `ahead`.
 pub fn Splashes.advance(edit self, voyage: Voyage, events: Events, ahead: Vector) {
+  // The slop is at the end that spilled. It counts this tick's cups, and those of the same wave.
+  spec so_far = if old @slop is some(slop) and slop.age + tick_seconds < wave_gap_seconds {
+    slop.cups
+  } else {
+    0
+  }
+
+  claim if events.spill.head > 0 and events.spill.taps == 0 {
+    @slop == Slop { end: :head, cups: so_far + events.spill.head }
+  }
+
+  claim if events.spill.taps > 0 and events.spill.head == 0 {
+    @slop == Slop { end: :taps, cups: so_far + events.spill.taps }
+  }
+
+  // Nothing is shown that wasn't spilled.
+  claim if events.spill.total() == 0 {
+    @slop?.end == old @slop?.end and @slop?.cups == old @slop?.cups
+  }
+
   @grow_older()
   place = voyage.tub.position
   if voyage.kite_ticks % 7 == 0 and voyage.tub.velocity.length() > 1.0 {
@@ -47,7 +70,7 @@ fn Splashes.grow_older(edit self) {
 }
 
 fn Splashes.pour(edit self, voyage: Voyage, end: End, cups: Int, outward: Vector) {
-  so_far = if @slop is some(slop) and slop.age < 0.1 { slop.cups } else { 0 }
+  so_far = if @slop is some(slop) and slop.age < wave_gap_seconds { slop.cups } else { 0 }
   @slop = Slop { end, cups: so_far + cups }
   for i in 0..cups {
     seed = F64(voyage.bath.spilled - i)

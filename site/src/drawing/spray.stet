@@ -1,5 +1,6 @@
 import ../rules/bay { Vector }
 import ./bath_things { porcelain }
+import ./brush { Brush }
 import ./scene { Scene }
 import ./splashes { Splashes, ripple_seconds, slop_seconds }
 
@@ -13,6 +14,11 @@ pub fn draw_wake(scene: Scene, splashes: Splashes) {
 }
 
 pub fn draw_spray(scene: Scene, splashes: Splashes, tub: Vector) {
+  // No test can read text off a canvas, so this proves what the label says.
+  claim before Brush.label(text: text) {
+    splashes.slop is some(slop) and text == "−{slop.cups.with_noun("cup", "cups")}"
+  }
+
   Scene { brush, camera, .. } = scene
   for drop in splashes.drops {
     (at, radius) = (camera.see(drop.place, up: drop.up), drop.radius * camera.scale_at(drop.place))

@@ -32,3 +32,10 @@ pub fn save_best(tab: BrowserTab, cups: Int) {
   logbook = `{"entries": {"morning": {"score": {"ticks": 1800, "cups": CUPS}, "recording": {"changes": [0]}}}}`
   tab.store(:local, "bathtub-logbook", logbook.replace("CUPS", "{cups}"))
 }
+
+// The point is on the cutaway's own grid, where the rim is at 62 and a full bath's level is at 81.
+pub fn is_wet(tab: BrowserTab, x: F64, y: F64) -> Bool {
+  scale = tab.bounding_box(css("#cutaway")).width / 300.0
+  color = tab.color_at(css("#cutaway"), x * scale, y * scale)
+  color.b - color.r > 80
+}

@@ -1,14 +1,7 @@
 import test_tabs { BrowserTab, TestColor, css, wait }
-import ./helpers { hold_space, open_game, save_best, shown }
+import ./helpers { hold_space, is_wet, open_game, save_best, shown }
 
 with test_tabs
-
-// The point is on the cutaway's own grid, where the rim is at 62 and a full bath's level is at 81.
-fn is_wet(tab: BrowserTab, x: F64, y: F64) -> Bool {
-  scale = tab.bounding_box(css("#cutaway")).width / 300.0
-  color = tab.color_at(css("#cutaway"), x * scale, y * scale)
-  color.b - color.r > 80
-}
 
 fn cups(tab: BrowserTab, selector: Str) -> Int {
   shown(tab, selector).to_int() else panic("{selector} isn't a number")

@@ -1,0 +1,72 @@
+import test_tabs { BrowserTab, TestColor, css, wait }
+import ./helpers { hold_space, is_wet, open_game, shown }
+
+with test_tabs
+
+const drop_color = TestColor { r: 181, g: 241, b: 251, a: 255 }
+const label_color = TestColor { r: 207, g: 51, b: 36, a: 255 }
+
+// Whether the main picture has this color within 15 pixels of a point.
+fn has_color_near(tab: BrowserTab, color: TestColor, x: Int, y: Int) -> Bool {
+  for column in x - 15..=x + 15 by 5 {
+    for row in y - 15..=y + 15 by 5 {
+      if tab.color_at(css("#bay"), F64(column), F64(row)) == color { return true }
+    }
+  }
+
+  false
+}
+
+fn shows_label(tab: BrowserTab) -> Bool { has_color_near(tab, label_color, 660, 445) }
+
+// Whether the side view has a stream outside the head end, and outside the taps.
+fn streams(tab: BrowserTab) -> (Bool, Bool) {
+  (is_wet(tab, 15.0, 120.0), is_wet(tab, 285.0, 120.0))
+}
+
+test "a badly timed tug is shown spilling at the head end, until the wave has passed" {
+  set_time_limit(2m)
+  tab = open_game()
+  hold_space(tab, 300ms)
+  wait(1100ms)
+  expect streams(tab) == (false, false) and not shows_label(tab)
+  hold_space(tab, 400ms)
+  expect shown(tab, ".gauge dd") == "485 | 15"
+  expect is_wet(tab, 54.0, 70.0) and streams(tab) == (true, false)
+  expect shows_label(tab)
+
+  // The tub points to the right, so its head end is at the lower left.
+  expect has_color_near(tab, drop_color, 565, 595) and not has_color_near(tab, drop_color, 700, 520)
+  wait(1500ms)
+  expect streams(tab) == (false, false)
+
+  // The label rises as it fades, and would be here by now.
+  expect not has_color_near(tab, label_color, 660, 370)
+}
+
+test "running into an island is shown spilling at the taps" {
+  set_time_limit(2m)
+  tab = open_game()
+  wait(1200ms)
+  hold_space(tab, 6100ms)
+  expect shown(tab, ".gauge dd") == "455 | 45"
+  expect is_wet(tab, 246.0, 70.0) and streams(tab) == (false, true)
+  expect shows_label(tab)
+
+  // The tub points to the left, so its taps are at the upper left.
+  expect has_color_near(tab, drop_color, 585, 520) and not has_color_near(tab, drop_color, 725, 560)
+}
+
+test "the side view's level falls with the cups that are left" {
+  set_time_limit(2m)
+  (tugs, figures, level) = each((1, "500 | 0", 81.2), (9, "350 | 150", 99.4))
+  tab = open_game()
+  for _ in 0..tugs {
+    tab.press("space")
+    wait(100ms)
+  }
+
+  // The water rocks about its middle. There a full bath is 60.8 deep, on a floor that's at 142.
+  expect shown(tab, ".gauge dd") == figures
+  expect is_wet(tab, 150.0, level) and not is_wet(tab, 150.0, level - 3.0)
+}

@@ -4,6 +4,7 @@ import ./helpers { hold_space, is_wet, open_game, shown }
 with test_tabs
 
 const drop_color = TestColor { r: 181, g: 241, b: 251, a: 255 }
+const duck_color = TestColor { r: 255, g: 201, b: 60, a: 255 }
 const label_color = TestColor { r: 207, g: 51, b: 36, a: 255 }
 
 // Whether the main picture has this color within 15 pixels of a point.
@@ -57,16 +58,34 @@ test "running into an island is shown spilling at the taps" {
   expect has_color_near(tab, drop_color, 585, 520) and not has_color_near(tab, drop_color, 725, 560)
 }
 
-test "the side view's level falls with the cups that are left" {
-  set_time_limit(2m)
-  (tugs, figures, level) = each((1, "500 | 0", 81.2), (9, "350 | 150", 99.4))
-  tab = open_game()
+fn tug_wildly(tab: BrowserTab, tugs: Int) {
   for _ in 0..tugs {
     tab.press("space")
     wait(100ms)
   }
+}
+
+test "the side view's level falls with the cups that are left" {
+  set_time_limit(2m)
+  (tugs, figures, level) = each((1, "500 | 0", 81.2), (9, "350 | 150", 99.4))
+  tab = open_game()
+  tug_wildly(tab, tugs)
 
   // The water rocks about its middle. There a full bath is 60.8 deep, on a floor that's at 142.
   expect shown(tab, ".gauge dd") == figures
   expect is_wet(tab, 150.0, level) and not is_wet(tab, 150.0, level - 3.0)
+}
+
+test "the duck stays inside a tub that's more than half empty" {
+  set_time_limit(2m)
+  tab = open_game()
+  expect has_color_near(tab, duck_color, 690, 560)
+  tug_wildly(tab, 60)
+  expect shown(tab, ".gauge dd") == "219 | 281"
+
+  // The water has left the duck's end, so these look at the tub's side, and then at its floor.
+  expect not has_color_near(tab, duck_color, 685, 605)
+  scale = tab.bounding_box(css("#cutaway")).width / 300.0
+  expect tab.color_at(css("#cutaway"), 203.0 * scale, 133.0 * scale) == duck_color
+  expect tab.color_at(css("#cutaway"), 205.0 * scale, 144.0 * scale) != duck_color
 }

@@ -49,7 +49,7 @@ pub fn Bathtub.draw(self, warmth: F64, draw_line_from: fn(Point)) {
   @draw_hull()
   @draw_water()
   @draw_taps()
-  draw_duck(@scene.brush, @see(0.95, 0.4, water_height(@bath, 0.95)), @scale() * 0.6, 0.0)
+  @draw_floating_duck()
   draw_steam(@scene.brush, @see(0.3, 0.0, 1.4), @scale(), warmth, @scene.seconds)
   draw_line_from(@hands())
   @draw_limbs()
@@ -105,6 +105,16 @@ fn Bathtub.draw_water(self) {
       @ball("#ffffffcc", bubble, 0.06 + 0.08 * scatter(seed + 0.2))
     }
   })
+}
+
+// The duck shows only in the tub's opening and above it, so the near side hides it in a low bath.
+fn Bathtub.draw_floating_duck(self) {
+  (opening, above) = (@ring(0.88, _ => 1.0), @ring(0.88, _ => 1.5))
+  at = @see(0.95, 0.4, water_height(@bath, 0.95))
+  @scene.brush.inside(
+    opening + [opening[0]] + above + [above[0]],
+    () => draw_duck(@scene.brush, at, @scale() * 0.6, 0.0),
+  )
 }
 
 fn Bathtub.draw_taps(self) {

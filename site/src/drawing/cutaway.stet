@@ -30,7 +30,10 @@ pub fn draw_cutaway(brush: Brush, frame: Frame) {
     if splashes.slop is some(slop) { draw_slop(brush, slop) }
 
     slope = surface(bath, 0.8) - surface(bath, 0.7)
-    draw_duck(brush, surface(bath, 0.75), 26.0, slope.y.atan2(slope.x))
+
+    // A big wave in a low bath leaves one end dry, and the duck aground.
+    afloat = surface(bath, 0.75)
+    draw_duck(brush, vec2(afloat.x, min(afloat.y, bottom_y - 7.0)), 26.0, slope.y.atan2(slope.x))
   })
 }
 

@@ -37,6 +37,13 @@ pub live stage = @voyage.stage
 pub live shows_result = @seconds_ashore >= seconds_before_result
 pub live cue = @voyage.cue()
 
+// The race is fair. The ghost sets off with the player, on the same bay, and keeps the same time.
+tested claim if @ghost?.replay.voyage is some(rival) {
+  @stage != :moored
+    and rival.bay == @voyage.bay
+    and (rival.ticks == @voyage.ticks or rival.stage == :arrived or @stage == :arrived)
+}
+
 // Abandons any crossing, and waits at the start of this course with a full bath.
 pub fn moor_at(chosen: Course) {
   @course = chosen

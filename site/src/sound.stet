@@ -46,6 +46,8 @@ pub fn play_fanfare(ducks: Int) {
 }
 
 fn audible_context() -> AudioContext? {
+  claim if saved.is_muted { result is none }
+
   if saved.is_muted { none } else { @audio }
 }
 

@@ -5,6 +5,7 @@ with test_tabs
 
 const drop_color = TestColor { r: 181, g: 241, b: 251, a: 255 }
 const duck_color = TestColor { r: 255, g: 201, b: 60, a: 255 }
+const water_color = TestColor { r: 92, g: 207, b: 230, a: 255 }
 const label_color = TestColor { r: 207, g: 51, b: 36, a: 255 }
 
 // Whether the main picture has this color within 15 pixels of a point.
@@ -76,12 +77,13 @@ test "the side view's level falls with the cups that are left" {
   expect is_wet(tab, 150.0, level) and not is_wet(tab, 150.0, level - 3.0)
 }
 
-test "the duck stays inside a tub that's more than half empty" {
+test "a tub that's more than half empty looks it, and its duck stays inside" {
   set_time_limit(2m)
   tab = open_game()
-  expect has_color_near(tab, duck_color, 690, 560)
+  expect has_color_near(tab, duck_color, 690, 560) and has_color_near(tab, water_color, 695, 560)
   tug_wildly(tab, 60)
   expect shown(tab, ".gauge dd") == "219 | 281"
+  expect not has_color_near(tab, water_color, 695, 560)
 
   // The water has left the duck's end, so these look at the tub's side, and then at its floor.
   expect not has_color_near(tab, duck_color, 685, 605)

@@ -1,4 +1,4 @@
-import test_tabs { BrowserTab, TestColor, css, wait }
+import test_tabs { BrowserTab, TestColor, css, role, wait }
 import ./helpers { hold_space, is_wet, open_game, save_best, shown }
 
 with test_tabs
@@ -74,4 +74,16 @@ test "the best crossing's tub sets off with the player's, and goes its own way" 
   tab.press("space")
   wait(2s)
   expect (charted(tab, 5.6, 6.5).r > 150) == has_best
+}
+
+test "a best on one course doesn't race on another" {
+  set_time_limit(2m)
+  tab = open_game()
+  save_best(tab, 400)
+  tab.click(role(:tab, "2 Loofah Narrows 0 of 3 ducks"))
+  tab.press("space")
+  wait(2s)
+
+  // This course has the same kite, but it's 175 meters long.
+  expect charted(tab, 5.6, 6.5 * 140.0 / 175.0).r < 50
 }

@@ -25,6 +25,8 @@ action resume() {
 }
 
 pub fn play_events(events: Events) {
+  claim before fading { audible_context returned some(_) }
+
   if events.tug > 0 {
     pitch = 140.0 + 160.0 * share_of_full(events.tug)
     tone(pitch, pitch * 1.5, 0.22, 0.2)
@@ -40,6 +42,8 @@ pub fn play_events(events: Events) {
 
 // The tune climbs one note higher for each duck.
 pub fn play_fanfare(ducks: Int) {
+  claim before fading { audible_context returned some(_) }
+
   for i, pitch in [392.0, 523.25, 659.25, 783.99, 1046.5][..ducks + 2] {
     tone(pitch, pitch, 0.6, 0.16, delay: 0.13 * F64(i))
   }

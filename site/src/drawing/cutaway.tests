@@ -1,4 +1,5 @@
 import ../rules/bath { End }
+import ../rules/courses { Course }
 
 test "each end's water is drawn at its own height, however much has been spilled" (
   pushes: [i8; 12],
@@ -17,4 +18,13 @@ test "each end's water is drawn at its own height, however much has been spilled
       }
     }
   }
+}
+
+test "the bather is alarmed by a wave that's going to spill, and not by one that isn't" {
+  var voyage = Voyage(Course.morning.bay())
+  _ = voyage.advance(:taut)
+  _ = voyage.advance(:slack)
+  expect mood(voyage, none) == :content
+  _ = voyage.advance(:taut)
+  expect mood(voyage, none) == :alarmed
 }

@@ -1,5 +1,5 @@
 // One crossing of the bay, which brings the kite, the tub and the bath together.
-import ./bath { Bath, Flow, Spill, fastest_flow, rim_height, ticks_per_rock }
+import ./bath { Bath, Flow, Spill, fastest_flow, rim_height }
 import ./bay { Bay }
 import ./kite { Kite, Line, Strength }
 import ./score { Score, Ticks }
@@ -54,6 +54,10 @@ pub fn Voyage.cue(self) -> Cue {
   if @bath.would_spill(@kite().pull(:taut)) { :risky } else { :ready }
 }
 
+// This is 1.4 seconds. It's apart from the forecast's own limit, so shortening that breaks the
+// proof.
+const ticks_promised = 84
+
 // The warning comes true. This plays the tug that the player would make now, held for any time, and
 // follows the water through one rock. The cue doesn't foresee a bump or the finish.
 pub fn cue_comes_true(take voyage: Voyage, ticks_held: Int) -> Bool {
@@ -61,11 +65,11 @@ pub fn cue_comes_true(take voyage: Voyage, ticks_held: Int) -> Bool {
   claim result
 
   cue = voyage.cue()
-  for tick in 0..ticks_per_rock {
+  for tick in 0..ticks_promised {
     invariant if tick == 0 {
       identical(voyage, old voyage)
     } else {
-      (cue == :risky) == voyage.bath.tops_rim_within(ticks_per_rock - tick)
+      (cue == :risky) == voyage.bath.tops_rim_within(ticks_promised - tick)
         and voyage.stage != :moored
         and (tick > ticks_held or voyage.line == :taut)
     }
@@ -78,7 +82,7 @@ pub fn cue_comes_true(take voyage: Voyage, ticks_held: Int) -> Bool {
       voyage.bath
     }
 
-    prove (cue == :risky) == before.tops_rim_within(ticks_per_rock - tick)
+    prove (cue == :risky) == before.tops_rim_within(ticks_promised - tick)
     events = voyage.advance(if tick < ticks_held { :taut } else { :slack })
     if events.bump != 0.0 { return true }
 

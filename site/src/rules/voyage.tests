@@ -62,6 +62,16 @@ test "running into an island throws water over the taps" {
   expect events.spill.taps > 0
 }
 
+test "past the finish there's no way to go, and the water settles" {
+  var voyage = Voyage(open_water)
+  while voyage.stage != :arrived { hold(edit voyage, :taut, 1) }
+
+  expect voyage.bath.tilt != 0
+  hold(edit voyage, :taut, 120)
+  expect voyage.tub.position.y > 61.0 and voyage.meters_to_go() == 0
+  expect voyage.bath.tilt == 0 and voyage.bath.flow == 0
+}
+
 test "the kite's path is the same whatever the player does" (lines: List<Line>) {
   var played = Voyage(open_water), idle = Voyage(open_water)
   for line in lines {

@@ -74,3 +74,35 @@ test "the arrows point at the kite, and turn to red crosses when a tug would spi
   mark = tab.color_at(css("#bay"), 843.0, 579.0)
   expect (mark.r, mark.g) == if has_tugged { (232, 48) } else { (255, 255) }
 }
+
+test "the arrows reach farthest when the kite is straight downwind" with test_tabs {
+  set_time_limit(2m)
+  tab = open_game()
+  wait(2s)
+
+  // At full strength the last tip is 12.65 meters ahead, so its row is 248 + 368 * 15 / 27.65.
+  expect tab.color_at(css("#bay"), 640.0, 447.0).r == 255
+}
+
+test "the line is drawn straight only while it's held" with test_tabs {
+  set_time_limit(2m)
+  is_held = each(false, true)
+  tab = open_game()
+  wait(1s)
+  if is_held { tab.key_down("space") }
+
+  // This point is on the straight line from the bather's hands to the kite, and over open sea.
+  wait(200ms)
+  expect (tab.color_at(css("#bay"), 756.0, 400.0).r > 200) == is_held
+}
+
+test "the buoys are drawn where the tub would hit the ropes" with test_tabs {
+  set_time_limit(2m)
+  tab = open_game()
+
+  // A red pair is 23 meters from the camera, where 17 meters across is 554 pixels.
+  for x in [640.0 - 554.0, 640.0 + 554.0] {
+    buoy = tab.color_at(css("#bay"), x, 485.0)
+    expect (buoy.r, buoy.g) == (242, 101)
+  }
+}

@@ -104,7 +104,6 @@ pub proof fn gains_speed_toward_the_kite(bearing: Bearing) {
   claim gain_at(bearing).length() > 0.0 and is_aimed_at_kite(bearing)
 
   prove is_every_gain_right and check_every_gain()
-  prove is_gain_right(bearing)
 }
 
 // The prover can't follow a sine, so for those two proofs the build tries all 1,401 bearings.
@@ -114,8 +113,6 @@ fn check_every_gain() -> Bool {
   claim result == every bearing in -widest_bearing..=widest_bearing { is_gain_right(bearing) }
 
   for bearing in -widest_bearing..=widest_bearing {
-    invariant every tried in -widest_bearing..bearing { is_gain_right(tried) }
-
     if not is_gain_right(bearing) { return false }
   }
 

@@ -70,3 +70,14 @@ test "Escape opens the help, and closes it" {
   tab.press("escape")
   expect not tab.is_visible(role(:dialog))
 }
+
+test "a game that's paused with Escape stays paused while the key is held" {
+  set_time_limit(2m)
+  tab = open_game()
+  hold_space(tab, 300ms)
+  tab.key_down("escape")
+  tab.key_repeat("escape")
+  tab.key_up("escape")
+  wait(500ms)
+  expect tab.is_visible(role(:dialog, "Paused")) and shown(tab, "#time") == "0.3 s"
+}

@@ -38,9 +38,9 @@ pub fn key_down(event: KeyEvent) {
   event.prevent_default()
 }
 
-// A dialog can open while Space is still held, and its repeats mustn't press a button there.
+// A dialog can open while a key is still held, and its repeats mustn't press a button or close it.
 pub fn key_down_in_dialog(event: KeyEvent) {
-  if event.repeat and event.key is " " | "Enter" { event.prevent_default() }
+  if event.repeat and event.key is " " | "Enter" | "Escape" { event.prevent_default() }
 
   run_shortcut(event)
 }

@@ -22,7 +22,7 @@ test "a worse crossing leaves the best alone" {
   tab = open_game()
   save_best(tab, 500)
   cross_without_steering(tab)
-  expect tab.has_text(css(".result"), "Your best is 2,200.")
+  expect shown(tab, ".result p") == "Your best is 2,200. All your ducks are in a row."
   tab.press("r")
   expect shown(tab, ".best") == "Best 2,200. All your ducks are in a row."
 }

@@ -1,7 +1,8 @@
 import ./rules/courses { Course, most_ducks }
+import ./saved
 
-pub fn next_goal(course: Course, ducks: Int) -> Text {
-  match ducks {
+pub fn next_goal(course: Course) -> Text {
+  match saved.logbook.ducks(course) {
     0 => "Reach the far beach to win a duck."
     1 => "Score {course.two_ducks.with_commas()} for a second duck."
     2 => "Score {course.three_ducks.with_commas()} for the third duck."

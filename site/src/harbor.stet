@@ -41,7 +41,7 @@ pub view CoursePicker() {
         if saved.logbook.best(game.course) is some(best) {
           "Best {best.score.points().with_commas()}. "
         }
-        <span>{next_goal(game.course, saved.logbook.ducks(game.course))}</span>
+        <span>{next_goal(game.course)}</span>
       </p>
     </tabs.Panel>
   </section>

@@ -15,15 +15,13 @@ table verdict(cups_spilled: Cups) -> Str {
 }
 
 pub view ResultDialog(score: Score) {
-  live ducks = game.course.ducks_for(score)
-
   <dialog.AlertDialog
     class="result"
     aria-label="Your crossing"
     on.close={game.start_over()}
     on.keydown={controls.key_down_in_dialog(event)}
   >
-    <Ducks count={@ducks}/>
+    <Ducks count={game.course.ducks_for(score)}/>
     // The focus starts here, so that one tug too many doesn't press a button.
     <h2 tabindex="-1" autofocus>{verdict(game.voyage.bath.spilled)}</h2>
     <dl class="sum">
@@ -40,7 +38,7 @@ pub view ResultDialog(score: Score) {
       } else if saved.logbook.best(game.course) is some(best) {
         "Your best is {best.score.points().with_commas()}. "
       }
-      <span>{next_goal(game.course, @ducks)}</span>
+      <span>{next_goal(game.course)}</span>
     </p>
     <footer>
       <button on.click={game.start_over()}>"Run another bath"</button>

@@ -1,5 +1,6 @@
 import vectors { vec2 }
 import ./bay { Island }
+import ./courses { Course }
 
 const open_water = Bay { length: 60.0, ticks_per_eight: 240, islands: [] }
 
@@ -52,6 +53,35 @@ test "the cue for a second tug is right at every tick, wherever the kite is" {
   }
 
   expect cues.has(:risky) and cues.has(:ready)
+}
+
+// The cups that go in the next 1.4 seconds. Holding the line for no ticks is waiting.
+fn cups_lost(take voyage: Voyage, ticks_held: Int) -> Int {
+  before = voyage.bath.remaining
+  hold(edit voyage, :taut, ticks_held)
+  hold(edit voyage, :slack, 84 - ticks_held)
+  before - voyage.bath.remaining
+}
+
+fn just_let_go(kite_ticks: Int, ticks_held: Int) -> Voyage {
+  var voyage = Voyage(Course.morning.bay(), kite_ticks: kite_ticks)
+  hold(edit voyage, :taut, ticks_held)
+  hold(edit voyage, :slack, 6)
+  voyage
+}
+
+test "near a shore, a tug isn't called safe if it's bound to spill and waiting wouldn't" {
+  voyage = just_let_go(60, 336)
+  for ticks_held in 1..=84 { expect cups_lost(voyage, ticks_held) >= 24 }
+
+  expect cups_lost(voyage, 0) == 0 and voyage.cue() == :risky
+}
+
+test "near a shore, the player isn't told to wait if any tug would save the bath" {
+  voyage = just_let_go(132, 624)
+  for ticks_held in 1..=84 { expect cups_lost(voyage, ticks_held) == 0 }
+
+  expect cups_lost(voyage, 0) == 31 and voyage.cue() == :ready
 }
 
 test "running into an island throws water over the taps" {

@@ -50,6 +50,16 @@ pub type Cue = ready | risky | pulling
 pub fn Voyage.cue(self) -> Cue {
   claim (result == :pulling) == (@line == :taut)
 
+  // Even by a shore or the finish, nobody is told to wait unless some tug would spill.
+  claim if result == :risky {
+    any held in 1..=ticks_promised { @spills_within(ticks_promised, held) }
+  }
+
+  // Nor is anyone sent into a certain spill that waiting would have spared them.
+  claim if result == :ready and not @spills_within(ticks_promised, 0) {
+    any held in 1..=ticks_promised { not @spills_within(ticks_promised, held) }
+  }
+
   if @line == :taut { return :pulling }
   if @bath.would_spill(@kite().pull(:taut)) { :risky } else { :ready }
 }
@@ -57,6 +67,20 @@ pub fn Voyage.cue(self) -> Cue {
 // This is 1.4 seconds. It's apart from the forecast's own limit, so shortening that breaks the
 // proof.
 const ticks_promised = 84
+
+// Whether any cup is lost in the coming ticks, if the line is held for the first `ticks_held`.
+pub spec fn Voyage.spills_within(self, ticks: Int, ticks_held: Int) -> Bool {
+  if ticks <= 0 { return false }
+
+  next = @advanced(if ticks_held > 0 { :taut } else { :slack })
+  next.bath.remaining < @bath.remaining or next.spills_within(ticks - 1, ticks_held - 1)
+}
+
+pub fn Voyage.advanced(self, line: Line) -> Voyage {
+  var voyage = self
+  _ = voyage.advance(line)
+  voyage
+}
 
 // The warning comes true. This plays the tug that the player would make now, held for any time, and
 // follows the water through one rock. The cue doesn't foresee a bump or the finish.

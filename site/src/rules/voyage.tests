@@ -84,6 +84,22 @@ test "near a shore, the player isn't told to wait if any tug would save the bath
   expect cups_lost(voyage, 0) == 31 and voyage.cue() == :ready
 }
 
+test "wherever the line is let go, some tug bears out the cue" (course: Course, pulls: [u8; 8]) {
+  set_time_limit(2m)
+  var voyage = Voyage(course.bay()), turn = 0
+  while voyage.stage != :arrived {
+    hold(edit voyage, :taut, 30 + Int(pulls[turn % 8]))
+    hold(edit voyage, :slack, 6)
+    turn += 1
+    holds = List.filled_by(84, i => i + 1)
+    if voyage.cue() == :risky {
+      expect holds.any(ticks => cups_lost(voyage, ticks) > 0)
+    } else if cups_lost(voyage, 0) == 0 {
+      expect holds.any(ticks => cups_lost(voyage, ticks) == 0)
+    }
+  }
+}
+
 test "running into an island throws water over the taps" {
   wall = Island { center: vec2(0.0, 70.0), radius: 40.0, scenery: :rocks }
   var voyage = Voyage(Bay { ..open_water, islands: [wall] }), events = Events {}

@@ -29,6 +29,7 @@ fn keep_painted(canvas: HTMLCanvasElement, subject: Subject) {
     frame = Frame {
       course: game.course,
       voyage: game.voyage,
+      cue: game.cue,
       pose: game.pose,
       ghost: game.ghost?.pose,
       splashes: game.splashes,

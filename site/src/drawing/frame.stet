@@ -1,5 +1,5 @@
 import ../rules/courses { Course }
-import ../rules/voyage { Voyage }
+import ../rules/voyage { Cue, Voyage }
 import ./pose { Pose }
 import ./splashes { Splashes }
 
@@ -7,6 +7,7 @@ import ./splashes { Splashes }
 pub data Frame {
   course: Course,
   voyage: read Voyage,
+  cue: Cue,
   pose: Pose,
   // The tub that's replaying the player's best crossing.
   ghost: Pose?,

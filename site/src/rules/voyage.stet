@@ -1,5 +1,5 @@
 // One crossing of the bay, which brings the kite, the tub and the bath together.
-import ./bath { Bath, Flow, Spill, fastest_flow, rim_height }
+import ./bath { Bath, Flow, Spill, fastest_flow, rim_height, ticks_per_rock }
 import ./bay { Bay }
 import ./kite { Kite, Line, Strength }
 import ./score { Score, Ticks }
@@ -61,7 +61,42 @@ pub fn Voyage.cue(self) -> Cue {
   }
 
   if @line == :taut { return :pulling }
-  if @bath.would_spill(@kite().pull(:taut)) { :risky } else { :ready }
+
+  // Whether the tub bumps can depend on how long the line is held, which isn't known yet. So the
+  // water's own forecast stands, unless it would be wrong for a hold of every length.
+  is_risky = if @bath.would_spill(@kite().pull(:taut)) {
+    @has_tug_that(spills: true)
+  } else {
+    not (@has_tug_that(spills: false) or @would_spill(0))
+  }
+
+  if is_risky { :risky } else { :ready }
+}
+
+fn Voyage.has_tug_that(self, spills: Bool) -> Bool {
+  claim result == any held in 1..=ticks_per_rock { @spills_within(ticks_per_rock, held) == spills }
+
+  for ticks_held in 1..=ticks_per_rock {
+    if @would_spill(ticks_held) == spills { return true }
+  }
+
+  false
+}
+
+// Plays one rock of the water ahead, with the line held for the first `ticks_held` of it.
+fn Voyage.would_spill(self, ticks_held: Int) -> Bool {
+  claim result == @spills_within(ticks_per_rock, ticks_held)
+
+  var trial = copy self
+  for tick in 0..ticks_per_rock {
+    invariant trial.spills_within(ticks_per_rock - tick, ticks_held - tick)
+      == @spills_within(ticks_per_rock, ticks_held)
+
+    events = trial.advance(if tick < ticks_held { :taut } else { :slack })
+    if events.spill.total() > 0 { return true }
+  }
+
+  false
 }
 
 // This is 1.4 seconds. It's apart from the forecast's own limit, so shortening that breaks the
@@ -89,11 +124,18 @@ pub fn cue_comes_true(take voyage: Voyage, ticks_held: Int) -> Bool {
   claim result
 
   cue = voyage.cue()
+
+  // A tug that meets no bump does as the water's forecast says, and so the cue keeps to that.
+  spec forecast = voyage.bath.would_spill(voyage.kite().pull(:taut))
+  spec held = min(ticks_held, ticks_promised)
+  spec spills = voyage.spills_within(ticks_promised, held)
+  prove if spills == forecast { (cue == :risky) == forecast }
   for tick in 0..ticks_promised {
+    invariant spills == voyage.spills_within(ticks_promised - tick, held - tick)
     invariant if tick == 0 {
       identical(voyage, old voyage)
     } else {
-      (cue == :risky) == voyage.bath.tops_rim_within(ticks_promised - tick)
+      forecast == voyage.bath.tops_rim_within(ticks_promised - tick)
         and voyage.stage != :moored
         and (tick > ticks_held or voyage.line == :taut)
     }
@@ -106,7 +148,7 @@ pub fn cue_comes_true(take voyage: Voyage, ticks_held: Int) -> Bool {
       voyage.bath
     }
 
-    prove (cue == :risky) == before.tops_rim_within(ticks_promised - tick)
+    prove forecast == before.tops_rim_within(ticks_promised - tick)
     events = voyage.advance(if tick < ticks_held { :taut } else { :slack })
     if events.bump != 0.0 { return true }
 

@@ -1,4 +1,6 @@
-import test_tabs { BrowserTab, css, open_tab, wait }
+import test_tabs { BoundingBox, BrowserTab, css, open_tab, wait }
+import vectors { vec2 }
+import ./drawing/camera { Camera }
 import ./helpers { hold_space, open_game }
 
 test "the sea fills the bottom of the window" with test_tabs {
@@ -47,6 +49,30 @@ test "no panel overlaps another or leaves the window, on any size of screen" wit
   expect_panels_to_fit(tab, width, height)
   hold_space(tab, 200ms)
   expect_panels_to_fit(tab, width, height)
+}
+
+fn is_covered(boxes: [BoundingBox], x: F64, y: F64) -> Bool {
+  boxes.any(box => box.x <= x <= box.x + box.width and box.y <= y <= box.y + box.height)
+}
+
+test "a small square window shows the courses, and then the tub" with test_tabs {
+  set_time_limit(2m)
+  tab = open_game()
+  tab.resize(500, 500)
+  expect not tab.bounding_box(css(".lesson")).overlaps(tab.bounding_box(css(".courses")))
+  hold_space(tab, 200ms)
+  tub = Camera.following(vec2(0.0, 0.0), 500.0, 500.0).see(vec2(0.0, 0.0))
+  expect not is_covered(tab.bounding_boxes(css(".panel")), tub.x, tub.y)
+}
+
+test "on an upright tablet, the kite stays in sight at the right of its loop" with test_tabs {
+  set_time_limit(2m)
+  tab = open_game()
+  tab.resize(768, 1024)
+  hold_space(tab, 1s)
+  kite = tab.color_at(css("#bay"), 694.0, 222.0)
+  expect kite.r > 220 and kite.b < 70
+  expect not is_covered(tab.bounding_boxes(css(".panel")), 694.0, 222.0)
 }
 
 test "pressing things at random breaks nothing" with test_tabs {

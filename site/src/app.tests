@@ -1,6 +1,8 @@
 import test_tabs { BoundingBox, BrowserTab, css, open_tab, wait }
 import vectors { vec2 }
 import ./drawing/camera { Camera }
+import ./drawing/pose { Pose }
+import ./drawing/rigging { kite_point }
 import ./helpers { hold_space, open_game }
 
 test "the sea fills the bottom of the window" with test_tabs {
@@ -32,6 +34,14 @@ test "the kite is drawn on the side that it pulls toward" with test_tabs {
   expect right.r > 220 and right.b < 70 and left.b > 150
 }
 
+// These have the common screens, and both sides of each size at which the layout changes.
+fn window_sizes() -> List<(Int, Int)> {
+  widths = [320, 340, 390, 480, 520, 568, 667, 700, 701, 768, 1024, 1280, 1920]
+  heights = [320, 340, 390, 480, 520, 521, 600, 700, 800, 1024]
+  sizes = widths.flat_map(width => heights.map(height => (width, height)))
+  sizes.filter(((width, height)) => max(width, height) >= 480)
+}
+
 fn expect_panels_to_fit(tab: BrowserTab, width: Int, height: Int) {
   boxes = tab.bounding_boxes(css(".panel, .tug, .title"))
   for i, box in boxes {
@@ -41,18 +51,31 @@ fn expect_panels_to_fit(tab: BrowserTab, width: Int, height: Int) {
   }
 }
 
-test "no panel overlaps another or leaves the window, on any size of screen" with test_tabs {
-  set_time_limit(2m)
-  (width, height) = each((340, 600), (390, 800), (667, 340), (768, 1024), (1280, 800))
-  tab = open_game()
-  tab.resize(width, height)
-  expect_panels_to_fit(tab, width, height)
-  hold_space(tab, 200ms)
-  expect_panels_to_fit(tab, width, height)
-}
-
 fn is_covered(boxes: [BoundingBox], x: F64, y: F64) -> Bool {
   boxes.any(box => box.x <= x <= box.x + box.width and box.y <= y <= box.y + box.height)
+}
+
+fn expect_tub_and_kite_in_sight(tab: BrowserTab, width: Int, height: Int) {
+  boxes = tab.bounding_boxes(css(".panel, .tug"))
+  camera = Camera.following(vec2(0.0, 0.0), F64(width), F64(height))
+  flight = List.filled_by(72, i => kite_point(camera, Pose {}, F64(i) / 72.0))
+  for point in flight + [camera.see(vec2(0.0, 0.0))] {
+    expect 0.0 < point.x < F64(width) and 0.0 < point.y < F64(height)
+    expect not is_covered(boxes, point.x, point.y)
+  }
+}
+
+test "on any size of screen the panels fit, and hide neither tub nor kite in play" with test_tabs {
+  set_time_limit(3m)
+  has_set_off = each(false, true)
+  tab = open_game()
+  if has_set_off { hold_space(tab, 200ms) }
+
+  for (width, height) in window_sizes() {
+    tab.resize(width, height)
+    expect_panels_to_fit(tab, width, height)
+    if has_set_off { expect_tub_and_kite_in_sight(tab, width, height) }
+  }
 }
 
 test "a small square window shows the courses, and then the tub" with test_tabs {

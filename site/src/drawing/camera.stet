@@ -15,8 +15,8 @@ pub type Camera {
   pub readonly horizon: F64,
   // Pixels to a meter, at the tub.
   pub readonly zoom: F64,
+  pub readonly picture_width: F64,
   altitude: F64,
-  middle: F64,
 }
 
 pub fn Camera.following(tub: Vector, width: F64, height: F64) -> Camera {
@@ -29,8 +29,8 @@ pub fn Camera.following(tub: Vector, width: F64, height: F64) -> Camera {
     place: tub - vec2(0.0, meters_behind_tub),
     horizon,
     zoom,
+    picture_width: width,
     altitude: (tub_row - horizon) / zoom,
-    middle: width / 2.0,
   }
 }
 
@@ -43,7 +43,7 @@ pub fn Camera.scale_at(self, place: Vector) -> F64 {
 
 // Where a point that's `up` meters above a place on the bay appears in the picture.
 pub fn Camera.see(self, place: Vector, up: F64 = 0.0) -> Point {
-  vec2(@middle, @horizon) + vec2(place.x - @place.x, @altitude - up) * @scale_at(place)
+  vec2(@picture_width / 2.0, @horizon) + vec2(place.x - @place.x, @altitude - up) * @scale_at(place)
 }
 
 pub fn Camera.see_circle(self, center: Vector, radius: F64, up: F64 = 0.0) -> List<Point> {

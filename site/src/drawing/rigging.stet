@@ -6,24 +6,25 @@ import ../rules/kite { Kite, share_of_full }
 import ../rules/tub { toward }
 import ../rules/voyage { Cue }
 import ./brush { Point, curve }
+import ./camera { Camera }
 import ./pose { Pose }
 import ./props { bunting_colors }
 import ./scene { Scene }
 
 // The place on the bay that's under the kite. A narrow picture gets a shorter line, to fit.
-fn under_kite(scene: Scene, pose: Pose, kite: Kite) -> Vector {
-  pose.position + toward(kite) * min(12.0, 0.48 * scene.brush.width / scene.camera.zoom)
+fn under_kite(camera: Camera, pose: Pose, kite: Kite) -> Vector {
+  pose.position + toward(kite) * min(12.0, 0.48 * camera.picture_width / camera.zoom)
 }
 
 // Where the kite was in the picture, this share of a figure eight ago.
-fn kite_point(scene: Scene, pose: Pose, ago: F64) -> Point {
+pub fn kite_point(camera: Camera, pose: Pose, ago: F64) -> Point {
   kite = Kite.after(pose.eights_flown - ago)
-  x = scene.camera.see(under_kite(scene, pose, kite)).x
-  vec2(x, scene.camera.horizon - scene.camera.zoom * (1.7 + 0.85 * kite.lift))
+  x = camera.see(under_kite(camera, pose, kite)).x
+  vec2(x, camera.horizon - camera.zoom * (1.7 + 0.85 * kite.lift))
 }
 
 pub fn draw_line(scene: Scene, pose: Pose, hands: Point) {
-  kite = kite_point(scene, pose, 0.0)
+  kite = kite_point(scene.camera, pose, 0.0)
   droop = vec2(1.1 * (scene.seconds * 1.7).sin(), 3.6) * scene.camera.zoom * (1.0 - pose.tension)
   string = curve(hands, hands.mix(kite, 0.5) + droop, kite)
   scene.brush.faded(pose.tension, () => scene.brush.line("#ffc93c88", 5.0, string))
@@ -35,12 +36,12 @@ pub fn draw_line(scene: Scene, pose: Pose, hands: Point) {
 
 pub fn draw_kite(scene: Scene, pose: Pose) {
   Scene { brush, camera, .. } = scene
-  path = List.filled_by(73, i => kite_point(scene, pose, pose.eights_flown - F64(i) / 72.0))
+  path = List.filled_by(73, i => kite_point(camera, pose, pose.eights_flown - F64(i) / 72.0))
   brush.dotted_line(if scene.weather.sky == :fair { "#17375338" } else { "#ffffff55" }, 3.0, path)
 
   draw_tail(scene, pose)
-  at = kite_point(scene, pose, 0.0)
-  travel = at - kite_point(scene, pose, 0.02)
+  at = kite_point(camera, pose, 0.0)
+  travel = at - kite_point(camera, pose, 0.02)
   brush.placed(at, camera.zoom * 0.85, turn: travel.y.atan2(travel.x), () => {
     corners = [vec2(0.65, 0.0), vec2(0.0, 0.68), vec2(-1.1, 0.0), vec2(0.0, -0.68), vec2(0.65, 0.0)]
     for i in 0..4 {
@@ -56,7 +57,7 @@ fn draw_tail(scene: Scene, pose: Pose) {
   Scene { brush, camera, seconds, .. } = scene
   tail = List.filled_by(25, i => {
     flutter = (seconds * 11.0 - F64(i) * 0.6).sin() * F64(i) * 0.007 * camera.zoom
-    kite_point(scene, pose, F64(i) * 0.004) + vec2(0.0, flutter)
+    kite_point(camera, pose, F64(i) * 0.004) + vec2(0.0, flutter)
   })
 
   brush.line("#ffffff", 1.5, tail)

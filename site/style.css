@@ -68,8 +68,10 @@ canvas { display: block }
 
 .gauge { left: var(--edge); bottom: calc(var(--edge) + 2px); width: clamp(170px, 40vmin, 380px); overflow: hidden; pointer-events: none }
 .gauge .figures { justify-content: space-evenly; gap: 0; padding-bottom: 8px; text-align: center }
-.chart { top: calc(var(--edge) + 60px); right: var(--edge); padding: 4px; border-radius: 14px; pointer-events: none }
-#chart { width: clamp(40px, 8vmin, 80px); height: clamp(150px, 40vmin, 400px); border-radius: 10px }
+
+/* The chart starts at the horizon, since the kite has the whole sky. */
+.chart { top: 31%; right: var(--edge); padding: 4px; border-radius: 14px; pointer-events: none }
+#chart { width: clamp(40px, 8vmin, 80px); height: min(40vmin, 400px); border-radius: 10px }
 #cutaway { width: 100%; aspect-ratio: 300 / 160 }
 
 /* The first screen */
@@ -86,7 +88,7 @@ canvas { display: block }
 
 .title h1 {
   color: var(--cream);
-  font-size: clamp(1.3rem, min(7vh, 6.6vw), 4.5rem);
+  font-size: clamp(1.3rem, min(7vh, 5vw), 4.5rem);
   font-weight: 800;
   letter-spacing: 0.01em;
   line-height: 1.05;
@@ -180,15 +182,16 @@ dialog footer button { flex: 1; min-height: 44px }
 
 /* Small screens */
 
-@media (max-aspect-ratio: 1) and (max-width: 700px) {
-  .title { top: calc(var(--edge) + 4px); left: var(--edge); width: calc(100% - 112px); translate: none; text-align: left }
+@media (orientation: portrait) and (max-width: 700px) {
+  .title { top: calc(var(--edge) + 4px); left: var(--edge); width: calc(100% - 2 * var(--edge) - 92px); translate: none; text-align: left }
   .title p { display: none }
   .title h1 { padding-left: 6px; font-size: 1.4rem }
   .progress { gap: 8px; padding: 4px 12px }
-  .gauge { width: 54% }
+  main { --gauge-width: min(54%, 40vh) }
+  .gauge { width: var(--gauge-width) }
   .chart { top: auto; bottom: calc(var(--edge) + 144px) }
   #chart { height: 17vh }
-  .tug { left: calc(54% + 2 * var(--edge)) }
+  .tug { left: calc(var(--gauge-width) + 2 * var(--edge)) }
   .tug button { width: 100%; height: 130px }
   .tug strong { font-size: 1.1rem }
 
@@ -198,8 +201,10 @@ dialog footer button { flex: 1; min-height: 44px }
   .lesson { top: calc(var(--edge) + 56px); bottom: auto; left: var(--edge); width: auto; padding: 6px 10px; border-radius: 12px }
 }
 
-@media (max-height: 520px) and (min-aspect-ratio: 1) {
+@media (orientation: landscape) and (max-height: 520px) {
   .title p { display: none }
+  .progress { gap: 8px; padding: 1px 14px }
+  .toolbar { padding: 0 }
   .courses { width: 36%; padding: 8px 10px }
   .lesson { bottom: calc(var(--edge) + 78px); width: 32%; padding: 8px 12px }
   .tug button { width: 170px; height: 62px; border-radius: 18px }

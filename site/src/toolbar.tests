@@ -81,3 +81,12 @@ test "a game that's paused with Escape stays paused while the key is held" {
   wait(500ms)
   expect tab.is_visible(role(:dialog, "Paused")) and shown(tab, "#time") == "0.3 s"
 }
+
+test "on a phone that's on its side, the help opens at its start" {
+  set_time_limit(2m)
+  tab = open_game()
+  tab.resize(667, 340)
+  tab.click("How to play")
+  wait(500ms)
+  expect tab.bounding_box(css("dialog h2")).y >= tab.bounding_box(role(:dialog)).y
+}

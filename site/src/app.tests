@@ -1,4 +1,4 @@
-import test_tabs { BoundingBox, BrowserTab, css, open_tab, wait }
+import test_tabs { BoundingBox, BrowserTab, becomes_true, css, open_tab, wait }
 import vectors { vec2 }
 import ./drawing/camera { Camera }
 import ./drawing/pose { Pose }
@@ -75,6 +75,35 @@ test "on any size of screen the panels fit, and hide neither tub nor kite in pla
     tab.resize(width, height)
     expect_panels_to_fit(tab, width, height)
     if has_set_off { expect_tub_and_kite_in_sight(tab, width, height) }
+  }
+}
+
+test "however small the screen, a dialog opens with its heading and buttons in view"
+    with test_tabs {
+  set_time_limit(3m)
+  (width, height) = each((320, 480), (480, 320))
+  tab = open_game()
+  tab.resize(width, height)
+  tab.press("p")
+  expect_dialog_in_view(tab, height)
+  tab.press("p")
+  hold_space(tab, 200ms)
+  tab.press("p")
+  expect_dialog_in_view(tab, height)
+  tab.press("r")
+  tab.set_frame_rate(4)
+  tab.key_down("space")
+  expect becomes_true(90s, () => tab.is_visible(css(".result")))
+  expect_dialog_in_view(tab, height)
+}
+
+fn expect_dialog_in_view(tab: BrowserTab, height: Int) {
+  wait(500ms)
+  frame = tab.bounding_box(css("dialog"))
+  parts = tab.bounding_boxes(css("dialog h2, dialog button"))
+  expect parts.size >= 2 and frame.y >= 0.0 and frame.y + frame.height <= F64(height)
+  for part in parts {
+    expect part.y >= frame.y and part.y + part.height <= frame.y + frame.height
   }
 }
 

@@ -151,7 +151,17 @@ dialog { width: min(26rem, 100vw - 24px); border: 0; border-radius: 24px; backgr
 dialog::backdrop { background: #0b2a4422; backdrop-filter: none }
 dialog h2 { font-size: 1.7rem; font-weight: 800 }
 dialog p { color: inherit }
-dialog footer { display: flex; gap: 8px }
+
+/* The buttons stay in view, so giving one the focus doesn't scroll a long dialog to its end. */
+dialog footer {
+  position: sticky;
+  bottom: 0;
+  display: flex;
+  gap: 8px;
+  background: var(--cream);
+  box-shadow: 0 16px 0 24px var(--cream);
+}
+
 dialog footer button { flex: 1; min-height: 44px }
 
 /* The result */
@@ -208,6 +218,9 @@ dialog footer button { flex: 1; min-height: 44px }
   .courses { width: 36%; padding: 8px 10px }
   .lesson { bottom: calc(var(--edge) + 78px); width: 32%; padding: 8px 12px }
   .tug button { width: 170px; height: 62px; border-radius: 18px }
+  .result { padding-block: 10px }
+  .result > * { margin-block: 0 }
+  .result footer { margin-top: 8px }
 }
 
 @media (max-width: 700px), (max-height: 520px) {

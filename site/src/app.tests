@@ -95,6 +95,8 @@ test "however small the screen, a dialog opens with its heading and buttons in v
   tab.key_down("space")
   expect becomes_true(90s, () => tab.is_visible(css(".result")))
   expect_dialog_in_view(tab, height)
+  goal = tab.bounding_box(css(".result p"))
+  expect goal.y + goal.height <= tab.bounding_box(css(".result footer")).y
 }
 
 fn expect_dialog_in_view(tab: BrowserTab, height: Int) {

@@ -23,8 +23,8 @@ pub fn Camera.following(tub: Vector, width: F64, height: F64) -> Camera {
   zoom = min(height / 16.0, width / 13.0)
   horizon = height * 0.31
 
-  // An upright phone needs more room for the controls under the tub. As in the style sheet, a square
-  // counts as upright.
+  // An upright phone needs more room for the controls under the tub. As in the style sheet, a
+  // square counts as upright.
   tub_row = height * (if width <= height { 0.63 } else { 0.77 })
   Camera {
     place: tub - vec2(0.0, meters_behind_tub),

@@ -65,6 +65,9 @@ pub fn Spill.total(self) -> Int { @head + @taps }
 pub fn Bath.jolt(edit self, push: Flow) {
   claim identical(self, Bath { ..old self, flow: @flow })
 
+  // A push adds to the water's own motion, which is why its timing matters.
+  claim if (old @flow + push).abs() <= fastest_flow { @flow == old @flow + push }
+
   @flow = (@flow + push).clamp(-fastest_flow, fastest_flow)
 }
 

@@ -38,7 +38,18 @@ pub fn Voyage.new(take bay: Bay, kite_ticks: Int = 0) -> Voyage {
 pub fn Voyage.eights_flown(self) -> F64 { F64(@kite_ticks) / F64(@bay.ticks_per_eight) }
 pub fn Voyage.kite(self) -> Kite { Kite.after(@eights_flown()) }
 
-pub fn Voyage.score(self) -> Score { Score { ticks: @ticks, cups: @bath.remaining } }
+// Where the kite is depends only on how long it has flown, and not on the line, the tub or the
+// bath.
+pub proof fn kite_ignores_the_player(one: Voyage, other: Voyage) {
+  require one.kite_ticks == other.kite_ticks and identical(one.bay, other.bay)
+  claim identical(one.kite(), other.kite())
+}
+
+pub fn Voyage.score(self) -> Score {
+  claim result.ticks == @ticks and result.cups == 500 - @bath.spilled
+
+  Score { ticks: @ticks, cups: @bath.remaining }
+}
 
 pub fn Voyage.meters_to_go(self) -> Int {
   (@bay.length - @tub.position.y).ceil().to_int_clamped(low: 0)

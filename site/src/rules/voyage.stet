@@ -129,7 +129,7 @@ pub fn Voyage.advanced(self, line: Line) -> Voyage {
 }
 
 // The warning comes true. This plays the tug that the player would make now, held for any time, and
-// follows the water through one rock. The cue doesn't foresee a bump or the finish.
+// follows the water through one rock. Past a bump or the finish, only the cue's own claims apply.
 pub fn cue_comes_true(take voyage: Voyage, ticks_held: Int) -> Bool {
   require voyage.line == :slack and ticks_held > 0
   claim result

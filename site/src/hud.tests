@@ -46,6 +46,33 @@ test "a player who tugs only when it's called safe never spills" {
   expect tugs >= 5 and shown(tab, ".gauge dd") == "500 | 0"
 }
 
+// Plays from a fresh start, up to a tenth of a second after the line is let go.
+fn just_let_go(ticks_waited: Int, ticks_held: Int) -> BrowserTab {
+  tab = open_game()
+  tab.press("r")
+  wait(1s * ticks_waited / 60)
+  hold_space(tab, 1s * ticks_held / 60)
+  wait(100ms)
+  tab
+}
+
+test "near a shore, the button says that it's too late only if nothing would stay dry" {
+  set_time_limit(3m)
+  (ticks_waited, ticks_held, words) = each(
+    (0, 660, "Too late, it’ll spill"),
+    (60, 354, "Too late, it’ll spill"),
+    (60, 336, "Wait, it’ll spill"),
+    (0, 678, "Safe to tug"),
+    (60, 288, "Safe to tug"),
+  )
+
+  tab = just_let_go(ticks_waited, ticks_held)
+  expect shown(tab, "#advice") == words
+  tab.key_down("space")
+  wait(100ms)
+  expect shown(tab, "#advice") == "Pulling"
+}
+
 // The chart's color at a place on the first course, which is 34 meters by 140.
 fn charted(tab: BrowserTab, across: F64, along: F64) -> TestColor {
   box = tab.bounding_box(css("#chart"))

@@ -30,6 +30,7 @@ test "the page shows what the rules give for the same tugs, at any frame rate" {
     expect shown(tab, "#advice") == match model.cue() {
       :ready => "Safe to tug"
       :risky => "Wait, it’ll spill"
+      :too_late => "Too late, it’ll spill"
       :pulling => "Pulling"
     }
 

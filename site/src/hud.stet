@@ -25,6 +25,7 @@ pub view BathGauge() {
 table advice(cue: Cue) -> Str {
   :ready   => "Safe to tug"
   :risky   => "Wait, it’ll spill"
+  :too_late => "Too late, it’ll spill"
   :pulling => "Pulling"
 }
 

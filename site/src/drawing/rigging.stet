@@ -77,7 +77,7 @@ pub fn draw_aim(scene: Scene, pose: Pose, cue: Cue) {
     match cue {
       :ready => draw_arrow(scene, "#ffffff", place, ahead)
       :pulling => draw_arrow(scene, "#ffc93c", place, ahead)
-      :risky => draw_cross(scene, place)
+      :risky | :too_late => draw_cross(scene, place)
     }
   }
 }

@@ -55,8 +55,9 @@ pub fn Voyage.meters_to_go(self) -> Int {
   (@bay.length - @tub.position.y).ceil().to_int_clamped(low: 0)
 }
 
-// What the player is told about tugging now. It's risky if water would go overboard.
-pub type Cue = ready | risky | pulling
+// What the player is told about tugging now. It's risky if water would go overboard, and too late
+// if it will whatever they do.
+pub type Cue = ready | risky | too_late | pulling
 
 pub fn Voyage.cue(self) -> Cue {
   claim (result == :pulling) == (@line == :taut)
@@ -66,10 +67,16 @@ pub fn Voyage.cue(self) -> Cue {
     any held in 1..=ticks_promised { @spills_within(ticks_promised, held) }
   }
 
-  // Nor is anyone sent into a certain spill that waiting would have spared them.
-  claim if result == :ready and not @spills_within(ticks_promised, 0) {
+  // Nor is a tug called safe unless some length of hold would stay dry.
+  claim if result == :ready {
     any held in 1..=ticks_promised { not @spills_within(ticks_promised, held) }
   }
+
+  // It's too late exactly when waiting would spill, and so would a hold of every length.
+  claim (result == :too_late)
+    == (@line == :slack
+      and @spills_within(ticks_promised, 0)
+      and every held in 1..=ticks_promised { @spills_within(ticks_promised, held) })
 
   if @line == :taut { return :pulling }
 

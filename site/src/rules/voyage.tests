@@ -92,11 +92,11 @@ test "wherever the line is let go, some tug bears out the cue" (course: Course, 
     hold(edit voyage, :slack, 6)
     turn += 1
     holds = List.filled_by(84, i => i + 1)
-    if voyage.cue() == :risky {
-      expect holds.any(ticks => cups_lost(voyage, ticks) > 0)
-    } else if cups_lost(voyage, 0) == 0 {
-      expect holds.any(ticks => cups_lost(voyage, ticks) == 0)
-    }
+    has_dry_hold = holds.any(ticks => cups_lost(voyage, ticks) == 0)
+    cue = voyage.cue()
+    expect (cue == :too_late) == (cups_lost(voyage, 0) > 0 and not has_dry_hold)
+    if cue == :ready { expect has_dry_hold }
+    if cue == :risky { expect holds.any(ticks => cups_lost(voyage, ticks) > 0) }
   }
 }
 

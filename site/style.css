@@ -63,7 +63,7 @@ canvas { display: block }
 }
 
 .tug strong { font-size: 1.3rem; font-weight: 800 }
-.tug .cue-risky { border-color: white; background: var(--red); color: white }
+.tug .cue-warning { border-color: white; background: var(--red); color: white }
 .tug .cue-pulling { background: var(--yellow); box-shadow: 0 1px 0 #0b2a4455; translate: 0 5px }
 
 .gauge { left: var(--edge); bottom: calc(var(--edge) + 2px); width: clamp(170px, 40vmin, 380px); overflow: hidden; pointer-events: none }

@@ -37,7 +37,7 @@ test "the page shows what the rules give for the same tugs, at any frame rate" {
     cues.add(model.cue())
   }
 
-  expect cues.size == 3 and model.bath.spilled > 0
+  expect cues.size == 4 and model.bath.spilled > 0
 }
 
 test "a best belongs to its own course, and another bath stays on that course" {

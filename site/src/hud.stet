@@ -23,16 +23,18 @@ pub view BathGauge() {
 }
 
 table advice(cue: Cue) -> Str {
-  :ready   => "Safe to tug"
-  :risky   => "Wait, it’ll spill"
+  :ready    => "Safe to tug"
+  :risky    => "Wait, it’ll spill"
   :too_late => "Too late, it’ll spill"
-  :pulling => "Pulling"
+  :pulling  => "Pulling"
 }
 
 pub view TugButton() {
   <TugArea class="tug">
     <button
-      class="plain cue-{game.cue.name}"
+      class="plain"
+      class.cue-warning={game.cue.is_warning()}
+      class.cue-pulling={game.cue == :pulling}
       aria-keyshortcuts="Space"
       on.keydown.enter={if not event.repeat { game.press(:enter_key) }}
     >

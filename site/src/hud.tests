@@ -68,9 +68,19 @@ test "near a shore, the button says that it's too late only if nothing would sta
 
   tab = just_let_go(ticks_waited, ticks_held)
   expect shown(tab, "#advice") == words
+  expect tab.is_visible(css(".cue-warning")) == (words != "Safe to tug")
   tab.key_down("space")
   wait(100ms)
   expect shown(tab, "#advice") == "Pulling"
+}
+
+test "when it's too late, the arrows are red crosses" {
+  set_time_limit(2m)
+  tab = just_let_go(0, 660)
+
+  // The kite is 55 degrees to the left, and the nearest mark is 5.4 meters that way.
+  mark = tab.color_at(css("#bay"), 457.0, 552.0)
+  expect (mark.r, mark.g) == (232, 48)
 }
 
 // The chart's color at a place on the first course, which is 34 meters by 140.

@@ -54,6 +54,7 @@ pub view PauseDialog() {
       "The kite pulls hardest when it’s straight ahead. Each tug throws the water toward your head, "
       "so a tug calms water that’s running toward the taps. Bumping a shore sloshes it too."
     </p>
+    <p>"“Too late, it’ll spill” means that you’ll lose some water whether you tug or wait."</p>
     <p>
       "You score {points_per_cup} points for each cup you arrive with, and {points_per_second} for "
       "each second to spare before the bath goes cold at {warm_seconds} seconds."

@@ -59,6 +59,8 @@ pub fn Voyage.meters_to_go(self) -> Int {
 // if it will whatever they do.
 pub type Cue = ready | risky | too_late | pulling
 
+pub fn Cue.is_warning(self) -> Bool { self is :risky | :too_late }
+
 pub fn Voyage.cue(self) -> Cue {
   claim (result == :pulling) == (@line == :taut)
 
@@ -82,13 +84,13 @@ pub fn Voyage.cue(self) -> Cue {
 
   // Whether the tub bumps can depend on how long the line is held, which isn't known yet. So the
   // water's own forecast stands, unless it would be wrong for a hold of every length.
-  is_risky = if @bath.would_spill(@kite().pull(:taut)) {
-    @has_tug_that(spills: true)
-  } else {
-    not (@has_tug_that(spills: false) or @would_spill(0))
-  }
+  looks_dry = not @bath.would_spill(@kite().pull(:taut))
+  is_safe = if looks_dry { @has_tug_that(spills: false) } else { not @has_tug_that(spills: true) }
+  if is_safe { return :ready }
 
-  if is_risky { :risky } else { :ready }
+  // Trying every hold is slow, and if the water looked dry they've all been found to spill already.
+  is_certain = @would_spill(0) and (looks_dry or not @has_tug_that(spills: false))
+  if is_certain { :too_late } else { :risky }
 }
 
 fn Voyage.has_tug_that(self, spills: Bool) -> Bool {
@@ -147,7 +149,7 @@ pub fn cue_comes_true(take voyage: Voyage, ticks_held: Int) -> Bool {
   spec forecast = voyage.bath.would_spill(voyage.kite().pull(:taut))
   spec held = min(ticks_held, ticks_promised)
   spec spills = voyage.spills_within(ticks_promised, held)
-  prove if spills == forecast { (cue == :risky) == forecast }
+  prove if spills == forecast { cue.is_warning() == forecast }
   for tick in 0..ticks_promised {
     invariant spills == voyage.spills_within(ticks_promised - tick, held - tick)
     invariant if tick == 0 {
@@ -174,7 +176,7 @@ pub fn cue_comes_true(take voyage: Voyage, ticks_held: Int) -> Bool {
     prove identical(before.tugged(0), before) and identical(before.jolted(0), before)
     prove (events.spill.total() > 0) == (before.rocked().crest() > rim_height)
     prove if events.spill.total() == 0 { identical(voyage.bath, before.rocked()) }
-    if events.spill.total() > 0 { return cue == :risky }
+    if events.spill.total() > 0 { return cue.is_warning() }
   }
 
   cue == :ready

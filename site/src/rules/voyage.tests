@@ -78,10 +78,25 @@ test "near a shore, a tug isn't called safe if it's bound to spill and waiting w
 }
 
 test "near a shore, the player isn't told to wait if any tug would save the bath" {
-  voyage = just_let_go(132, 624)
+  (kite_ticks, first_hold, waiting) = each((132, 624, 31), (0, 678, 12))
+  voyage = just_let_go(kite_ticks, first_hold)
   for ticks_held in 1..=84 { expect cups_lost(voyage, ticks_held) == 0 }
 
-  expect cups_lost(voyage, 0) == 31 and voyage.cue() == :ready
+  expect cups_lost(voyage, 0) == waiting and voyage.cue() == :ready
+}
+
+test "it's too late if waiting and every hold would spill, whichever loses less" {
+  (kite_ticks, ticks_held, waiting, least, most) = each((0, 660, 2, 18, 21), (60, 354, 44, 16, 16))
+  voyage = just_let_go(kite_ticks, ticks_held)
+  losses = List.filled_by(84, i => cups_lost(voyage, i + 1))
+  expect losses.min() == least and losses.max() == most
+  expect cups_lost(voyage, 0) == waiting and voyage.cue() == :too_late
+}
+
+test "a tug is called safe if a short one stays dry, though a long one would hit an island" {
+  voyage = just_let_go(60, 288)
+  expect cups_lost(voyage, 0) == 0 and cups_lost(voyage, 1) == 0
+  expect cups_lost(voyage, 84) == 47 and voyage.cue() == :ready
 }
 
 test "wherever the line is let go, some tug bears out the cue" (course: Course, pulls: [u8; 8]) {

@@ -52,7 +52,8 @@ pub view PauseDialog() {
     <HowToPlay/>
     <p>
       "The kite pulls hardest when it’s straight ahead. Each tug throws the water toward your head, "
-      "so a tug calms water that’s running toward the taps. Bumping a shore sloshes it too."
+      "so a tug calms water that’s running toward the taps. Bumping a shore sloshes it too. "
+      "Watch for shores yourself, even when it’s “Safe to tug”."
     </p>
     <p>"“Too late, it’ll spill” means that you’ll lose some water whether you tug or wait."</p>
     <p>

@@ -71,11 +71,12 @@ test "Escape opens the help, and closes it" {
   expect not tab.is_visible(role(:dialog))
 }
 
-test "the help explains the warning of a certain spill" {
+test "the help explains the warning of a certain spill, and leaves the shores to the player" {
   set_time_limit(2m)
   tab = open_game()
   tab.click("How to play")
   expect tab.has_text(role(:dialog), "“Too late, it’ll spill” means")
+  expect tab.has_text(role(:dialog), "Watch for shores yourself")
 }
 
 test "a game that's paused with Escape stays paused while the key is held" {

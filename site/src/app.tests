@@ -1,5 +1,6 @@
-import test_tabs { BoundingBox, BrowserTab, becomes_true, css, open_tab, wait }
+import test_tabs { BoundingBox, BrowserTab, becomes_true, css, open_tab, role, wait }
 import vectors { vec2 }
+import ./drawing/brush { Point }
 import ./drawing/camera { Camera }
 import ./drawing/pose { Pose }
 import ./drawing/rigging { kite_point }
@@ -42,8 +43,9 @@ fn window_sizes() -> List<(Int, Int)> {
   sizes.filter(((width, height)) => max(width, height) >= 480)
 }
 
-fn expect_panels_to_fit(tab: BrowserTab, width: Int, height: Int) {
-  boxes = tab.bounding_boxes(css(".panel, .tug, .title"))
+fn panels(tab: BrowserTab) -> List<BoundingBox> { tab.bounding_boxes(css(".panel, .tug, .title")) }
+
+fn expect_panels_to_fit(boxes: [BoundingBox], width: Int, height: Int) {
   for i, box in boxes {
     expect box.x >= 0.0 and box.x + box.width <= F64(width)
     expect box.y >= 0.0 and box.y + box.height <= F64(height)
@@ -55,14 +57,21 @@ fn is_covered(boxes: [BoundingBox], x: F64, y: F64) -> Bool {
   boxes.any(box => box.x <= x <= box.x + box.width and box.y <= y <= box.y + box.height)
 }
 
-fn expect_tub_and_kite_in_sight(tab: BrowserTab, width: Int, height: Int) {
-  boxes = tab.bounding_boxes(css(".panel, .tug"))
+fn is_in_sight(point: Point, boxes: [BoundingBox], width: Int, height: Int) -> Bool {
+  is_in_window = 0.0 < point.x < F64(width) and 0.0 < point.y < F64(height)
+  is_in_window and not is_covered(boxes, point.x, point.y)
+}
+
+// Whether the middle of the kite is clear of the boxes all the way round its loop.
+fn is_kite_in_sight(boxes: [BoundingBox], width: Int, height: Int) -> Bool {
   camera = Camera.following(vec2(0.0, 0.0), F64(width), F64(height))
-  flight = List.filled_by(72, i => kite_point(camera, Pose {}, F64(i) / 72.0))
-  for point in flight + [camera.see(vec2(0.0, 0.0))] {
-    expect 0.0 < point.x < F64(width) and 0.0 < point.y < F64(height)
-    expect not is_covered(boxes, point.x, point.y)
-  }
+  flight = List.filled_by(360, i => kite_point(camera, Pose {}, F64(i) / 360.0))
+  flight.all(point => is_in_sight(point, boxes, width, height))
+}
+
+fn is_tub_in_sight(boxes: [BoundingBox], width: Int, height: Int) -> Bool {
+  camera = Camera.following(vec2(0.0, 0.0), F64(width), F64(height))
+  is_in_sight(camera.see(vec2(0.0, 0.0)), boxes, width, height)
 }
 
 test "on any size of screen the panels fit, and hide neither tub nor kite in play" with test_tabs {
@@ -73,9 +82,44 @@ test "on any size of screen the panels fit, and hide neither tub nor kite in pla
 
   for (width, height) in window_sizes() {
     tab.resize(width, height)
-    expect_panels_to_fit(tab, width, height)
-    if has_set_off { expect_tub_and_kite_in_sight(tab, width, height) }
+    boxes = panels(tab)
+    expect_panels_to_fit(boxes, width, height)
+    if has_set_off {
+      expect is_kite_in_sight(boxes, width, height) and is_tub_in_sight(boxes, width, height)
+    }
   }
+}
+
+test "an upright phone opens with the kite, the tub, the lesson and the controls in sight"
+    with test_tabs {
+  set_time_limit(2m)
+  (width, height) = each((375, 553), (320, 600), (390, 800))
+  tab = open_game()
+  tab.resize(width, height)
+  boxes = panels(tab)
+  expect_panels_to_fit(boxes, width, height)
+  expect is_kite_in_sight(boxes, width, height) and is_tub_in_sight(boxes, width, height)
+  expect tab.texts(css(".lesson b")) == ["Hold", "Steer", "Wait"]
+  expect tab.bounding_boxes(role(:tab)).size == 5 and tab.is_visible("Hold to pull")
+
+  // No panel moves in a whole figure eight.
+  wait(4200ms)
+  expect panels(tab) == boxes
+}
+
+test "a window with little sky opens with the kite in sight, and the help has the whole lesson"
+    with test_tabs {
+  set_time_limit(2m)
+  (width, height) = each((320, 480), (480, 320), (700, 800))
+  tab = open_game()
+  tab.resize(width, height)
+  expect is_kite_in_sight(panels(tab), width, height)
+  tab.click("How to play")
+  expect tab.texts(css("dialog .how-to li")) == [
+    "Hold Space or the screen to be pulled toward the kite.",
+    "Steer by letting go while the kite is on the wrong side.",
+    "Wait while the arrows are red crosses, or you’ll spill.",
+  ]
 }
 
 test "however small the screen, a dialog opens with its heading and buttons in view"

@@ -37,7 +37,7 @@ test "the kite is drawn on the side that it pulls toward" with test_tabs {
 
 // These have the common screens, and both sides of each size at which the layout changes.
 fn window_sizes() -> List<(Int, Int)> {
-  widths = [320, 340, 390, 480, 520, 568, 667, 700, 701, 768, 1024, 1280, 1920]
+  widths = [320, 340, 390, 480, 520, 522, 568, 667, 700, 701, 768, 1024, 1280, 1920]
   heights = [320, 340, 390, 480, 520, 521, 600, 700, 800, 1024]
   sizes = widths.flat_map(width => heights.map(height => (width, height)))
   sizes.filter(((width, height)) => max(width, height) >= 480)
@@ -74,20 +74,37 @@ fn is_tub_in_sight(boxes: [BoundingBox], width: Int, height: Int) -> Bool {
   is_in_sight(camera.see(vec2(0.0, 0.0)), boxes, width, height)
 }
 
-test "on any size of screen the panels fit, and hide neither tub nor kite in play" with test_tabs {
-  set_time_limit(3m)
-  has_set_off = each(false, true)
-  tab = open_game()
-  if has_set_off { hold_space(tab, 200ms) }
-
+// A hidden tab is laid out but not painted, which is quicker to resize.
+fn for_each_size(tab: BrowserTab, check: fn(Int, Int)) {
+  tab.hide()
   for (width, height) in window_sizes() {
     tab.resize(width, height)
+    check(width, height)
+  }
+}
+
+test "on any screen the first panels fit and leave the kite in sight, with a lesson clear of the tub"
+    with test_tabs {
+  set_time_limit(5m)
+  tab = open_game(has_touch_screen: each(false, true))
+  for_each_size(tab, (width, height) => {
     boxes = panels(tab)
     expect_panels_to_fit(boxes, width, height)
-    if has_set_off {
-      expect is_kite_in_sight(boxes, width, height) and is_tub_in_sight(boxes, width, height)
-    }
-  }
+    expect is_kite_in_sight(boxes, width, height)
+    expect is_tub_in_sight(tab.bounding_boxes(css(".lesson")), width, height)
+    expect tab.texts(css(".lesson b")) == ["Hold", "Steer", "Wait"]
+  })
+}
+
+test "on any screen a crossing's panels fit, and hide neither tub nor kite" with test_tabs {
+  set_time_limit(5m)
+  tab = open_game(has_touch_screen: each(false, true))
+  hold_space(tab, 200ms)
+  for_each_size(tab, (width, height) => {
+    boxes = panels(tab)
+    expect_panels_to_fit(boxes, width, height)
+    expect is_kite_in_sight(boxes, width, height) and is_tub_in_sight(boxes, width, height)
+  })
 }
 
 test "an upright phone opens with the kite, the tub, the lesson and the controls in sight"

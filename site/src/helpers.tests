@@ -1,8 +1,12 @@
-import test_tabs { BrowserTab, becomes_true, css, open_tab, wait }
+import test_tabs { BrowserTab, becomes_true, css, open_blank_tab, wait }
 
-// Opens the game at ten frames a second, which plays the same and is quicker to test.
-pub fn open_game() -> BrowserTab {
-  tab = open_tab("/")
+// Opens the game at ten frames a second, which plays the same and is quicker to test. A touch
+// screen gets larger buttons and text.
+pub fn open_game(has_touch_screen: Bool = false) -> BrowserTab {
+  tab = open_blank_tab()
+  if has_touch_screen { tab.add_touch_screen() }
+
+  tab.visit("/")
   tab.set_frame_rate(10)
   wait(100ms)
   tab

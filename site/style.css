@@ -111,6 +111,7 @@ canvas { display: block }
 .how-to b { color: var(--red) }
 
 .lesson .how-to { margin: 0 }
+.lesson .brief { display: none }
 .lesson { right: var(--edge); bottom: calc(var(--edge) + 116px); width: min(280px, 33%); padding: 14px 18px; pointer-events: none }
 
 .courses { left: var(--edge); bottom: calc(var(--edge) + 2px); width: min(330px, 35%); padding: 14px 16px }
@@ -205,22 +206,39 @@ dialog footer button { flex: 1; min-height: 44px }
   .tug button { width: 100%; height: 130px }
   .tug strong { font-size: 1.1rem }
 
-  .moored .tug { left: var(--edge) }
+  /* The lesson shares the button's row, which leaves the sky and the way ahead clear. */
+  .moored { --lesson-width: 64% }
+  .moored .tug { left: calc(var(--lesson-width) + 2 * var(--edge)) }
   .moored .tug button { height: 56px; border-radius: 18px }
   .courses { right: var(--edge); bottom: calc(var(--edge) + 72px); width: auto; padding: 8px 10px }
-  .lesson { top: calc(var(--edge) + 56px); bottom: auto; left: var(--edge); width: auto; padding: 6px 10px; border-radius: 12px }
+  .lesson { bottom: calc(var(--edge) + 2px); left: var(--edge); width: var(--lesson-width); padding: 4px 10px; border-radius: 12px }
+  .lesson .how-to { line-height: 1.25 }
 }
 
 @media (orientation: landscape) and (max-height: 520px) {
-  .title p { display: none }
   .progress { gap: 8px; padding: 1px 14px }
   .toolbar { padding: 0 }
+
+  /* A touch screen's taller buttons would reach the kite. */
+  .toolbar button { min-height: 0 }
+
   .courses { width: 36%; padding: 8px 10px }
   .lesson { bottom: calc(var(--edge) + 78px); width: 32%; padding: 8px 12px }
   .tug button { width: 170px; height: 62px; border-radius: 18px }
   .result { padding-block: 10px }
   .result > * { margin-block: 0 }
   .result footer { margin-top: 8px }
+}
+
+@media (max-width: 600px) {
+  .moored { --lesson-width: 54% }
+  .lesson .how-to { display: none }
+  .lesson .brief { display: grid }
+}
+
+/* There's only room for the title's first line above the kite. */
+@media (max-height: 600px) {
+  .title p { display: none }
 }
 
 @media (max-width: 700px), (max-height: 520px) {

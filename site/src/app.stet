@@ -17,7 +17,7 @@ view Page() {
     if game.stage == :moored {
       <harbor.Title/>
       <harbor.CoursePicker/>
-      <section class="panel lesson" aria-label="How to play"><harbor.HowToPlay/></section>
+      <harbor.Lesson/>
     } else {
       <hud.Progress/>
       <hud.BathGauge/>

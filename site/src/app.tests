@@ -37,8 +37,8 @@ test "the kite is drawn on the side that it pulls toward" with test_tabs {
 
 // These have the common screens, and both sides of each size at which the layout changes.
 fn window_sizes() -> List<(Int, Int)> {
-  widths = [320, 340, 390, 480, 520, 522, 568, 667, 700, 701, 768, 1024, 1280, 1920]
-  heights = [320, 340, 390, 480, 520, 521, 600, 700, 800, 1024]
+  widths = [320, 340, 390, 480, 520, 522, 568, 600, 601, 667, 700, 701, 768, 1024, 1280, 1920]
+  heights = [320, 340, 390, 480, 520, 521, 600, 601, 700, 800, 1024]
   sizes = widths.flat_map(width => heights.map(height => (width, height)))
   sizes.filter(((width, height)) => max(width, height) >= 480)
 }

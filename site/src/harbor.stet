@@ -20,6 +20,18 @@ pub view HowToPlay() {
   </ul>
 }
 
+// The style sheet shows the brief list in a narrow window, and the whole one otherwise.
+pub view Lesson() {
+  <section class="panel lesson" aria-label="How to play">
+    <HowToPlay/>
+    <ul class="how-to brief">
+      <li><b>"Hold"</b>" to head for the kite."</li>
+      <li><b>"Steer"</b>" by letting go."</li>
+      <li><b>"Wait"</b>" at red crosses."</li>
+    </ul>
+  </section>
+}
+
 pub view CoursePicker() {
   <section class="panel courses" aria-label="Choose a crossing">
     <tabs.Tabs

@@ -4,7 +4,7 @@ import ./drawing/brush { Point }
 import ./drawing/camera { Camera }
 import ./drawing/pose { Pose }
 import ./drawing/rigging { kite_point }
-import ./helpers { hold_space, open_game }
+import ./helpers { hold_space, open_game, save_best }
 
 test "the sea fills the bottom of the window" with test_tabs {
   set_time_limit(2m)
@@ -137,6 +137,26 @@ test "a window with little sky opens with the kite in sight, and the help has th
     "Steer by letting go while the kite is on the wrong side.",
     "Wait while the arrows are red crosses, or you’ll spill.",
   ]
+}
+
+fn is_inside(inner: BoundingBox, outer: BoundingBox) -> Bool {
+  is_covered([outer], inner.x, inner.y)
+    and is_covered([outer], inner.x + inner.width, inner.y + inner.height)
+}
+
+// How many of these ducks lie wholly inside each course's button.
+fn count_by_course(tab: BrowserTab, ducks: [BoundingBox]) -> List<Int> {
+  tab.bounding_boxes(role(:tab)).map(button => ducks.count(duck => is_inside(duck, button)))
+}
+
+test "on a phone that's on its side, a course's ducks lie inside its button" with test_tabs {
+  set_time_limit(2m)
+  tab = open_game()
+  save_best(tab, 500)
+  tab.resize(667, 340)
+  expect tab.has_text(css(".best"), "Best 2,200.")
+  expect count_by_course(tab, tab.bounding_boxes(css(".ducks .won"))) == [3, 0, 0, 0, 0]
+  expect count_by_course(tab, tab.bounding_boxes(css(".ducks svg:not(.won)"))) == [0, 3, 3, 3, 3]
 }
 
 test "however small the screen, a dialog opens with its heading and buttons in view"

@@ -159,6 +159,19 @@ test "on a phone that's on its side, a course's ducks lie inside its button" wit
   expect count_by_course(tab, tab.bounding_boxes(css(".ducks svg:not(.won)"))) == [0, 3, 3, 3, 3]
 }
 
+test "on any screen each course's button holds three ducks, which can be told apart"
+    with test_tabs {
+  set_time_limit(5m)
+  tab = open_game(has_touch_screen: each(false, true))
+  for_each_size(tab, (_, _) => {
+    ducks = tab.bounding_boxes(css(".ducks svg"))
+    expect count_by_course(tab, ducks) == [3, 3, 3, 3, 3]
+    for i, duck in ducks {
+      expect duck.width >= 7.0 and not ducks[..i].any(other => other.overlaps(duck))
+    }
+  })
+}
+
 test "however small the screen, a dialog opens with its heading and buttons in view"
     with test_tabs {
   set_time_limit(3m)

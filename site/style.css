@@ -119,12 +119,12 @@ canvas { display: block }
 .courses [role="tabpanel"] { margin: 0; padding: 10px 0 0 }
 .courses h2 { font-size: 1.35rem; font-weight: 800 }
 .courses p { margin: 2px 0 0 }
-.courses .ducks { font-size: 0.9rem }
 .courses .best { margin-top: 6px; font-size: 0.85rem; font-weight: 700 }
 .blurb { min-height: 2lh }
 
 .courses [role="tab"] {
   display: grid;
+  grid-template-columns: 100%;
   flex: 1;
   place-items: center;
   gap: 0;
@@ -141,6 +141,9 @@ canvas { display: block }
 }
 
 .courses [role="tab"][aria-selected="true"] { background: var(--ink); color: var(--cream) }
+
+/* The ducks shrink to fit a narrow button. */
+.courses .ducks { width: 92%; gap: min(0.15em, 4%); font-size: 0.9rem }
 
 /* The toolbar and the dialogs */
 

@@ -80,6 +80,12 @@ pub fn Voyage.cue(self) -> Cue {
       and @spills_within(ticks_promised, 0)
       and every held in 1..=ticks_promised { @spills_within(ticks_promised, held) })
 
+  // Steering is the player's job, so there's no warning of a crash that can still be avoided.
+  spec is_tug_harmless = not @bath.tugged(@kite().pull(:taut)).tops_rim_within(ticks_promised)
+  claim if result.is_warning() and is_tug_harmless {
+    every held in 1..=ticks_promised { @spills_within(ticks_promised, held) }
+  }
+
   if @line == :taut { return :pulling }
 
   // Whether the tub bumps can depend on how long the line is held, which isn't known yet. So the

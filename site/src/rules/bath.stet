@@ -37,10 +37,11 @@ pub type Bath {
 }
   claim @spilled + @remaining == starting_cups
 
-pub fn Bath.new() -> Bath {
-  claim result.remaining == starting_cups
+// Still water. Whatever it lacks of a full bath counts as spilled already.
+pub fn Bath.new(cups: Cups = starting_cups) -> Bath {
+  claim result.remaining == cups
 
-  Bath {}
+  Bath { remaining: cups, spilled: starting_cups - cups }
 }
 
 // The height that the water would settle at.

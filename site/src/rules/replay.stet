@@ -1,5 +1,6 @@
 // The rules have no chance in them, so a crossing can be played again from its tugs alone.
 import json { Json }
+import ./bath { Cups, starting_cups }
 import ./bay { Bay }
 import ./kite { Line }
 import ./voyage { Voyage }
@@ -9,6 +10,8 @@ pub data Recording {
   kite_ticks: u16 = 0,
   // The ticks at which the line changed, starting with the one where it first came taut.
   changes: List<Int> = [],
+  // What the bath held at the first tug. It's less than full only on a tour.
+  cups: Cups = starting_cups,
 }
 
 pub Recording is Json
@@ -16,7 +19,10 @@ pub Recording is Json
 // Call this before each tick, with the line that's about to be played.
 pub fn Recording.note(edit self, voyage: Voyage, line: Line) {
   if line == voyage.line or voyage.stage == :arrived { return }
-  if voyage.stage == :moored { @kite_ticks = u16(voyage.kite_ticks) }
+  if voyage.stage == :moored {
+    @kite_ticks = u16(voyage.kite_ticks)
+    @cups = voyage.bath.remaining
+  }
 
   @changes.push(voyage.ticks)
 }
@@ -24,7 +30,8 @@ pub fn Recording.note(edit self, voyage: Voyage, line: Line) {
 pub type Replay { pub readonly voyage: Voyage, changes: List<Int> }
 
 pub fn Replay.new(bay: Bay, recording: Recording) -> Replay {
-  Replay { voyage: Voyage(bay, kite_ticks: recording.kite_ticks), changes: recording.changes }
+  voyage = Voyage(bay, kite_ticks: recording.kite_ticks, cups: recording.cups)
+  Replay { voyage, changes: recording.changes }
 }
 
 pub fn Replay.advance(edit self) {

@@ -34,3 +34,23 @@ test replayed_score {
   :squall   => Score { ticks: 3058, cups: 422 }
   :midnight => Score { ticks: 3797, cups: 366 }
 }
+
+test "a replay sets off with the water that the crossing had at its first tug" (cups: Cups) {
+  var voyage = Voyage(Course.narrows.bay(), cups: cups), recording = Recording {}
+  for tick in 0..200 {
+    line: Line = if tick % 6 == 0 { :taut } else { :slack }
+    recording.note(voyage, line)
+    _ = voyage.advance(line)
+  }
+
+  var replay = Replay(Course.narrows.bay(), recording)
+  expect replay.voyage.bath.remaining == cups
+  for _ in 0..200 { replay.advance() }
+
+  expect replay.voyage.bath == voyage.bath
+}
+
+test "a recording from before there were tours sets off with a full bath" {
+  recording = json.decode<Recording>(`{"kite_ticks": 100, "changes": [0, 30]}`)
+  expect Replay(Course.morning.bay(), recording).voyage.bath.remaining == 500
+}

@@ -1,5 +1,5 @@
 // One crossing of the bay, which brings the kite, the tub and the bath together.
-import ./bath { Bath, Flow, Spill, fastest_flow, rim_height, ticks_per_rock }
+import ./bath { Bath, Cups, Flow, Spill, fastest_flow, rim_height, starting_cups, ticks_per_rock }
 import ./bay { Bay }
 import ./kite { Kite, Line, Strength }
 import ./score { Score, Ticks }
@@ -28,11 +28,16 @@ pub type Voyage {
 // What there was to see and hear in one tick.
 pub data Events { tug: Strength = 0, bump: F64 = 0.0, spill: Spill = Spill {} }
 
-pub fn Voyage.new(take bay: Bay, kite_ticks: Int = 0) -> Voyage {
+pub fn Voyage.new(take bay: Bay, kite_ticks: Int = 0, cups: Cups = starting_cups) -> Voyage {
   claim result.stage == :moored and result.ticks == 0 and result.line == :slack
-  claim result.bath.remaining == 500 and result.bath.spilled == 0 and result.bath.is_still()
+  claim result.bath.remaining == cups and result.bath.spilled == 500 - cups
+  claim result.bath.is_still()
 
-  Voyage { bay, kite_ticks }
+  Voyage { bay, kite_ticks, bath: Bath(cups: cups) }
+}
+
+pub proof fn single_crossing_starts_full(bay: Bay) {
+  claim Voyage(bay).bath.remaining == 500 and Voyage(bay).bath.spilled == 0
 }
 
 pub fn Voyage.eights_flown(self) -> F64 { F64(@kite_ticks) / F64(@bay.ticks_per_eight) }

@@ -148,3 +148,16 @@ test push_from {
   5.0  => -16_000
   40.0 => -27_000
 }
+
+test "the warning goes by the water that's really there" {
+  (cups, cue, lost) = each((433, Cue.ready, 0), (500, Cue.risky, 14))
+  var voyage = Voyage(Course.narrows.bay(), cups: cups)
+  for tick in 0..90 {
+    _ = voyage.advance(if tick < 30 { :taut } else { :slack })
+  }
+
+  expect voyage.cue() == cue
+  for _ in 0..84 { _ = voyage.advance(:taut) }
+
+  expect voyage.bath.remaining == cups - lost
+}

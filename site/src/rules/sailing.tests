@@ -1,0 +1,24 @@
+// Ways for tests to sail a tour, with no page.
+import ./replay { Recording }
+import ./tour { Tour }
+
+// Makes one try at the next leg, and holds the line until the beach or for this many ticks.
+pub fn hold_on(edit tour: Tour, ticks_waited: Int = 0, ticks_held: Int? = none) {
+  var voyage = tour.moor(), recording = Recording {}
+  for _ in 0..ticks_waited { _ = voyage.advance(:slack) }
+
+  while voyage.stage != :arrived and voyage.ticks != ticks_held {
+    recording.note(voyage, :taut)
+    _ = voyage.advance(:taut)
+  }
+
+  tour.follow(voyage, recording)
+}
+
+// A tour that has held through this many legs, and waited only before the first.
+pub fn held_through(legs: Int, ticks_waited: Int = 0) -> Tour {
+  var tour = Tour()
+  for leg in 0..legs { hold_on(edit tour, ticks_waited: if leg == 0 { ticks_waited } else { 0 }) }
+
+  tour
+}

@@ -1,0 +1,106 @@
+// The Grand Tour, which is every course in order on one bath.
+import json { Json }
+import ./bath { Cups, starting_cups }
+import ./courses { Course }
+import ./logbook { Entry }
+import ./replay { Recording }
+import ./voyage { Voyage }
+
+pub const leg_count = Course.all.size
+
+pub type Tour {
+  // The legs that are finished.
+  pub readonly legs: List<Entry>,
+  // The cups that are left now, which may be partway through the next leg.
+  pub readonly cups: Cups,
+}
+  claim @legs.size <= leg_count
+  // The bath never gained a cup, during a leg, between two, or since the last.
+  claim every leg in 0..@legs.size {
+    @legs[leg].score.cups <= @legs[leg].recording.cups <= cups_before(@legs, leg)
+  }
+  claim @cups <= cups_before(@legs, @legs.size)
+  // Each try at the first leg is a new tour, and nothing spills after the last.
+  claim if @legs.is_empty() or @legs.size == leg_count { @cups == cups_before(@legs, @legs.size) }
+  // Nothing gives back a cup, or changes a leg that's finished.
+  claim every method { @cups <= old @cups and @legs.starts_with(old @legs) }
+
+pub Tour is Json
+
+// The cups that reached the beach before this leg. Legs count from 0.
+fn cups_before(legs: [Entry], leg: Int) -> Cups {
+  if leg == 0 { starting_cups } else { legs[leg - 1].score.cups }
+}
+
+pub fn Tour.new() -> Tour {
+  claim result.legs.is_empty() and result.cups == 500
+
+  Tour { legs: [], cups: starting_cups }
+}
+
+pub fn Tour.has_begun(self) -> Bool { not @legs.is_empty() }
+
+pub fn Tour.is_finished(self) -> Bool {
+  claim result == (@legs.size == 5)
+
+  @legs.size == leg_count
+}
+
+// The course of the next leg.
+pub fn Tour.course(self) -> Course {
+  require not @is_finished()
+  claim Int(result) == @legs.size
+
+  Course.all[@legs.size]
+}
+
+// A try at the next leg. It gives back the time of any earlier try, but not the water.
+pub fn Tour.moor(self) -> Voyage {
+  require not @is_finished()
+  claim result.stage == :moored and result.ticks == 0 and identical(result.bay, @course().bay())
+  claim result.bath.remaining == @cups and result.bath.is_still()
+
+  Voyage(@course().bay(), cups: @cups)
+}
+
+// Takes in how a try at the next leg stands. Call it when that spills, and once when it arrives.
+pub fn Tour.follow(edit self, voyage: Voyage, recording: Recording) {
+  require not @is_finished() and voyage.bath.remaining <= @cups
+  require voyage.bath.remaining <= recording.cups <= cups_before(@legs, @legs.size)
+
+  claim if voyage.stage == :arrived {
+    @legs == old @legs + [Entry { score: voyage.score(), recording }]
+      and @total() == old @total() + voyage.score().points()
+  } else {
+    @legs == old @legs
+  }
+
+  claim if @has_begun() { @cups == voyage.bath.remaining }
+
+  if voyage.stage == :arrived { @legs.push(Entry { score: voyage.score(), recording }) }
+  if @has_begun() { @cups = voyage.bath.remaining }
+}
+
+pub fn Tour.total(self) -> Int {
+  claim result == @legs.sum(leg => leg.score.points())
+
+  @legs.sum(leg => leg.score.points())
+}
+
+// This includes the cups that were lost in abandoned tries.
+pub fn Tour.spilled_on(self, leg: Size) -> Cups {
+  if leg > @legs.size { return 0 }
+
+  cups_after = if leg < @legs.size { @legs[leg].score.cups } else { @cups }
+  cups_before(@legs, leg) - cups_after
+}
+
+pub proof fn every_cup_is_counted(tour: Tour) {
+  claim tour.spilled_on(0)
+      + tour.spilled_on(1)
+      + tour.spilled_on(2)
+      + tour.spilled_on(3)
+      + tour.spilled_on(4)
+      + tour.cups
+    == 500
+}

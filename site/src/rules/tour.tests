@@ -1,0 +1,75 @@
+import ./kite { Line }
+import ./sailing { held_through, hold_on }
+import ./score { clock_text }
+
+fn spills(tour: Tour) -> List<Int> { List.filled_by(5, leg => Int(tour.spilled_on(leg))) }
+fn points(tour: Tour) -> List<Int> { tour.legs.map(leg => leg.score.points()) }
+
+test "the second leg moors at Loofah Narrows, with what the first left" {
+  tour = held_through(1)
+  expect tour.course() == :narrows and tour.total() == 1732
+  expect tour.moor().bath.remaining == 433 and tour.moor().bath.spilled == 67
+}
+
+test "holding through all five legs scores 7,262" {
+  tour = held_through(5)
+  expect tour.legs.map(leg => clock_text(leg.score.ticks))
+    == ["46.7 s", "41.2 s", "51.5 s", "46.2 s", "54.3 s"]
+  expect spills(tour) == [67, 84, 55, 67, 0] and tour.cups == 227
+  expect points(tour) == [1732, 1674, 1358, 1330, 1168]
+  expect tour.is_finished() and tour.total() == 7262
+}
+
+test "cups that are saved on the first leg score again at every beach" {
+  expect points(held_through(5, ticks_waited: 6)) == [2012, 1692, 1366, 1334, 1172]
+}
+
+test "the cups of an abandoned try count as spilled on its leg" {
+  var tour = held_through(1)
+  hold_on(edit tour, ticks_held: 900)
+  expect tour.cups == 420 and tour.total() == 1732 and spills(tour) == [67, 13, 0, 0, 0]
+  hold_on(edit tour)
+  expect tour.cups == 345 and tour.total() == 3398 and spills(tour) == [67, 88, 0, 0, 0]
+}
+
+test "abandoning the first leg leaves a new tour" {
+  var tour = Tour()
+  hold_on(edit tour, ticks_held: 2700)
+  expect tour == Tour()
+}
+
+test "however it's sailed and restarted, a tour agrees with a count of each spill and arrival" (
+  tries: [[u8; 6]; 10],
+) {
+  var tour = Tour(), spilled = List.filled(5, 0), total = 0
+  for i, spells in tries {
+    // Each leg has a try that's abandoned, and then one that goes on to the beach.
+    (leg, is_abandoned) = (i / 2, i % 2 == 0)
+    if leg == 0 { spilled[0] = 0 }
+
+    var lines: List<Line> = [:taut]
+    for spell, ticks in spells {
+      lines.grow_by(ticks, if spell % 2 == 0 { :slack } else { :taut })
+    }
+
+    var voyage = tour.moor(), recording = Recording {}
+    expect voyage.bath.remaining == 500 - spilled.sum() and voyage.bay == Course.all[leg].bay()
+    while voyage.stage != :arrived and not (is_abandoned and voyage.ticks == lines.size) {
+      line = lines.get(voyage.ticks) else :taut
+      recording.note(voyage, line)
+      spilled[leg] += voyage.advance(line).spill.total()
+      tour.follow(voyage, recording)
+    }
+
+    if not is_abandoned {
+      total += 2 * (500 - spilled.sum()) + 2 * max(900 - voyage.ticks / 6, 0)
+    }
+
+    expect tour.total() == total
+    if i > 0 {
+      expect spills(tour) == spilled and tour.cups == 500 - spilled.sum()
+    }
+  }
+
+  expect tour.is_finished()
+}

@@ -1,5 +1,7 @@
+import ./bath { Cups }
 import ./bay { half_width }
 import ./kite { Line }
+import ./tour { three_ducks }
 import ./tub { tub_radius }
 import ./voyage { Voyage }
 
@@ -64,8 +66,8 @@ test "at every tick the tub is afloat, and on a slack line it's no faster than i
 
 // Searches for a good crossing, with hands no quicker than a person's: it changes the line at most
 // three times a second.
-fn well_played(course: Course) -> Score {
-  var hopefuls: List<Voyage> = [Voyage(course.bay()), Voyage(course.bay(), kite_ticks: 120)]
+fn well_played(course: Course, cups: Cups = 500) -> Score {
+  var hopefuls = [0, 120].map(launch => Voyage(course.bay(), kite_ticks: launch, cups: cups))
   while hopefuls[0].stage != :arrived {
     var tried = List<Voyage>()
     for hopeful in hopefuls {
@@ -99,8 +101,8 @@ fn promise(voyage: Voyage) -> Int {
   (reach * 100.0).to_int_clamped() + voyage.score().points() * 25
 }
 
-fn never_letting_go(course: Course, kite_ticks: Int) -> Score {
-  var voyage = Voyage(course.bay(), kite_ticks: kite_ticks)
+fn never_letting_go(course: Course, kite_ticks: Int, cups: Cups = 500) -> Score {
+  var voyage = Voyage(course.bay(), kite_ticks: kite_ticks, cups: cups)
   while voyage.stage != :arrived { _ = voyage.advance(:taut) }
 
   voyage.score()
@@ -116,6 +118,39 @@ test "never letting go doesn't win three ducks" {
   for launch in 0..course.bay().ticks_per_eight {
     expect course.ducks_for(never_letting_go(course, launch)) < 3
   }
+}
+
+test "three ducks can be won on the tour" {
+  var cups: Cups = 500, total = 0
+  for course in Course.all {
+    score = well_played(course, cups: cups)
+    cups = score.cups
+    total += score.points()
+  }
+
+  expect total >= three_ducks
+}
+
+// A leg's time doesn't depend on its water, and no later leg arrives with more than the first did.
+// So this is at least the total of any such tour, whenever each leg sets off or starts over.
+test "never letting go doesn't win the tour's three ducks" {
+  var most_cups = 0, highest_total = 0
+  for course in Course.all {
+    scores =
+      List.filled_by(course.bay().ticks_per_eight, launch => never_letting_go(course, launch))
+    var highest = 0
+    for launch, score in scores {
+      expect never_letting_go(course, launch, cups: 200).ticks == score.ticks
+      if course == :morning { most_cups = max(most_cups, score.cups) }
+
+      cups: Int = if course == :morning { score.cups } else { most_cups }
+      highest = max(highest, score.time_points() + 2 * cups)
+    }
+
+    highest_total += highest
+  }
+
+  expect highest_total < three_ducks
 }
 
 test "a score that's exactly the mark earns the duck" {

@@ -8,6 +8,10 @@ import ./voyage { Voyage }
 
 pub const leg_count = Course.all.size
 
+// The totals that earn more than the one duck for finishing.
+pub const two_ducks = 8400
+pub const three_ducks = 9400
+
 pub type Tour {
   // The legs that are finished.
   pub readonly legs: List<Entry>,
@@ -103,4 +107,38 @@ pub proof fn every_cup_is_counted(tour: Tour) {
       + tour.spilled_on(4)
       + tour.cups
     == 500
+}
+
+pub fn Tour.ducks(self) -> Int {
+  claim (result >= 1) == @is_finished() and 0 <= result <= 3
+  claim (result >= 2) == (@is_finished() and @total() >= 8400)
+  claim (result == 3) == (@is_finished() and @total() >= 9400)
+
+  if not @is_finished() { return 0 }
+  if @total() >= three_ducks { 3 } else if @total() >= two_ducks { 2 } else { 1 }
+}
+
+pub type BestTour { pub readonly tour: Tour? = none }
+  claim if @tour is some(best) { best.is_finished() }
+
+pub BestTour is Json
+
+pub fn BestTour.new() -> BestTour { BestTour {} }
+
+pub fn BestTour.ducks(self) -> Int { @tour?.ducks() else 0 }
+
+// Keeps the tour if it's the first, or has a higher total, and returns whether it did.
+pub fn BestTour.add(edit self, finished: Tour) -> Bool {
+  require finished.is_finished()
+  claim result != (old @tour is some(best) and best.total() >= finished.total())
+  claim if result { @tour == finished } else { identical(self, old self) }
+
+  // A player never loses a point of their best, or a duck.
+  claim if old @tour is some(earlier) { @tour is some(later) and later.total() >= earlier.total() }
+  claim @ducks() >= old @ducks() and @ducks() >= finished.ducks()
+
+  if @tour is some(best) and best.total() >= finished.total() { return false }
+
+  @tour = finished
+  true
 }

@@ -1,6 +1,6 @@
 import ./kite { Line }
 import ./sailing { held_through, hold_on }
-import ./score { clock_text }
+import ./score { Score, clock_text }
 
 fn spills(tour: Tour) -> List<Int> { List.filled_by(5, leg => Int(tour.spilled_on(leg))) }
 fn points(tour: Tour) -> List<Int> { tour.legs.map(leg => leg.score.points()) }
@@ -73,3 +73,28 @@ test "however it's sailed and restarted, a tour agrees with a count of each spil
 
   expect tour.is_finished()
 }
+
+test "the best tour is the first, until one has a higher total" {
+  var best = BestTour()
+  expect best.ducks() == 0 and best.add(held_through(5)) and best.ducks() == 1
+  expect not best.add(totaling(7262)) and not best.add(totaling(7260))
+  expect best.tour == held_through(5)
+  expect best.add(held_through(5, ticks_waited: 6)) and best.tour?.total() == 7576
+}
+
+test "a total that's exactly the mark earns the duck, and an unfinished tour earns none" {
+  expect [8398, 8400, 9398, 9400].map(total => totaling(total).ducks()) == [1, 2, 2, 3]
+  expect held_through(4).ducks() == 0
+}
+
+// No leg spills. Four are worth about a fifth of the total each, and the last makes up the rest.
+fn totaling(total: Int) -> Tour {
+  usual = total / 10 * 2
+  legs = [usual, usual, usual, usual, total - 4 * usual].map(worth => {
+    Entry { score: Score { ticks: 3 * (2800 - worth), cups: 500 }, recording: Recording {} }
+  })
+
+  Tour { legs, cups: 500 }
+}
+
+expect totaling(7262).total() == 7262

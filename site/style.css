@@ -114,8 +114,8 @@ canvas { display: block }
 .lesson .brief { display: none }
 .lesson { right: var(--edge); bottom: calc(var(--edge) + 116px); width: min(280px, 33%); padding: 14px 18px; pointer-events: none }
 
-.courses { left: var(--edge); bottom: calc(var(--edge) + 2px); width: min(330px, 35%); padding: 14px 16px }
-.courses [role="tablist"] { display: flex; gap: 5px; margin: 0; border: 0; box-shadow: none; overflow: visible }
+.courses { left: var(--edge); bottom: calc(var(--edge) + 2px); width: min(330px, 35%); padding: 14px 16px; container-type: inline-size }
+.courses [role="tablist"] { display: grid; grid-auto-columns: 1fr; grid-auto-flow: column; gap: 4px; margin: 0; border: 0; box-shadow: none; overflow: visible }
 .courses [role="tabpanel"] { margin: 0; padding: 10px 0 0 }
 .courses h2 { font-size: 1.35rem; font-weight: 800 }
 .courses p { margin: 2px 0 0 }
@@ -125,7 +125,6 @@ canvas { display: block }
 .courses [role="tab"] {
   display: grid;
   grid-template-columns: 100%;
-  flex: 1;
   place-items: center;
   gap: 0;
   min-width: 0;
@@ -144,6 +143,12 @@ canvas { display: block }
 
 /* The ducks shrink to fit a narrow button. */
 .courses .ducks { width: 92%; gap: min(0.15em, 4%); font-size: 0.9rem }
+
+/* In one row, they'd be under 10 pixels wide. */
+@container (max-width: 240px) {
+  .courses [role="tablist"] { grid-template-columns: repeat(3, 1fr); grid-auto-flow: row }
+  .courses [role="tab"] { min-height: 34px; padding: 2px 0; font-size: 0.95rem; line-height: 1.1 }
+}
 
 /* The toolbar and the dialogs */
 

@@ -167,7 +167,7 @@ test "on any screen each course's button holds three ducks, which can be told ap
     ducks = tab.bounding_boxes(css(".ducks svg"))
     expect count_by_course(tab, ducks) == [3, 3, 3, 3, 3]
     for i, duck in ducks {
-      expect duck.width >= 7.0 and not ducks[..i].any(other => other.overlaps(duck))
+      expect duck.width >= 10.0 and not ducks[..i].any(other => other.overlaps(duck))
     }
   })
 }

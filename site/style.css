@@ -68,6 +68,7 @@ canvas { display: block }
 
 .gauge { left: var(--edge); bottom: calc(var(--edge) + 2px); width: clamp(170px, 40vmin, 380px); overflow: hidden; pointer-events: none }
 .gauge .figures { justify-content: space-evenly; gap: 0; padding-bottom: 8px; text-align: center }
+.gauge .leg { margin: 0; background: var(--ink); color: var(--cream); font-size: 0.8rem; font-weight: 700; line-height: 1.3; text-align: center }
 
 /* The chart starts at the horizon, since the kite has the whole sky. */
 .chart { top: 31%; right: var(--edge); padding: 4px; border-radius: 14px; pointer-events: none }

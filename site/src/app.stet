@@ -3,7 +3,7 @@ import ./controls { TugArea }
 import ./game
 import ./harbor
 import ./hud
-import ./result { ResultDialog }
+import ./result { LegDialog, ResultDialog }
 import ./toolbar { PauseDialog, Toolbar }
 
 view Page() {
@@ -26,6 +26,11 @@ view Page() {
     if game.stage != :arrived { <hud.TugButton/> }
     <Toolbar/>
     if game.is_paused { <PauseDialog/> }
-    if game.shows_result { <ResultDialog score={game.voyage.score()}/> }
+    if game.shows_result {
+      match game.tour {
+        none => <ResultDialog score={game.voyage.score()}/>
+        some(tour) => <LegDialog tour={tour} score={game.voyage.score()}/>
+      }
+    }
   </main>
 }

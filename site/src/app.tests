@@ -117,7 +117,7 @@ test "an upright phone opens with the kite, the tub, the lesson and the controls
   expect_panels_to_fit(boxes, width, height)
   expect is_kite_in_sight(boxes, width, height) and is_tub_in_sight(boxes, width, height)
   expect tab.texts(css(".lesson b")) == ["Hold", "Steer", "Wait"]
-  expect tab.bounding_boxes(role(:tab)).size == 5 and tab.is_visible("Hold to pull")
+  expect tab.bounding_boxes(role(:tab)).size == 6 and tab.is_visible("Hold to pull")
 
   // No panel moves in a whole figure eight.
   wait(4200ms)
@@ -155,8 +155,8 @@ test "on a phone that's on its side, a course's ducks lie inside its button" wit
   save_best(tab, 500)
   tab.resize(667, 340)
   expect tab.has_text(css(".best"), "Best 2,200.")
-  expect count_by_course(tab, tab.bounding_boxes(css(".ducks .won"))) == [3, 0, 0, 0, 0]
-  expect count_by_course(tab, tab.bounding_boxes(css(".ducks svg:not(.won)"))) == [0, 3, 3, 3, 3]
+  expect count_by_course(tab, tab.bounding_boxes(css(".ducks .won"))) == [3, 0, 0, 0, 0, 0]
+  expect count_by_course(tab, tab.bounding_boxes(css(".ducks svg:not(.won)"))) == [0, 3, 3, 3, 3, 3]
 }
 
 test "on any screen each course's button holds three ducks, which can be told apart"
@@ -165,7 +165,7 @@ test "on any screen each course's button holds three ducks, which can be told ap
   tab = open_game(has_touch_screen: each(false, true))
   for_each_size(tab, (_, _) => {
     ducks = tab.bounding_boxes(css(".ducks svg"))
-    expect count_by_course(tab, ducks) == [3, 3, 3, 3, 3]
+    expect count_by_course(tab, ducks) == [3, 3, 3, 3, 3, 3]
     for i, duck in ducks {
       expect duck.width >= 10.0 and not ducks[..i].any(other => other.overlaps(duck))
     }

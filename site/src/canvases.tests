@@ -1,5 +1,5 @@
 import test_tabs { BrowserTab, TestColor, css, wait }
-import ./helpers { hold_space, is_wet, open_game, shown }
+import ./helpers { hold_space, is_wet, open_game, open_tour, shown }
 
 with test_tabs
 
@@ -90,4 +90,15 @@ test "a tub that's more than half empty looks it, and its duck stays inside" {
   scale = tab.bounding_box(css("#cutaway")).width / 300.0
   expect tab.color_at(css("#cutaway"), 203.0 * scale, 133.0 * scale) == duck_color
   expect tab.color_at(css("#cutaway"), 205.0 * scale, 144.0 * scale) != duck_color
+}
+
+test "both pictures of the bath show the water that the tour has left" {
+  set_time_limit(2m)
+  (legs, level) = each((0, 81.2), (4, 114.4))
+  tab = open_tour(legs)
+  tab.resize(1280, 800)
+  wait(100ms)
+  expect has_color_near(tab, water_color, 695, 545) == (legs == 0)
+  hold_space(tab, 100ms)
+  expect is_wet(tab, 150.0, level) and not is_wet(tab, 150.0, level - 3.0)
 }

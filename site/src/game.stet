@@ -5,6 +5,7 @@ import ./rules/courses { Course }
 import ./rules/grip { Grip, Holder }
 import ./rules/logbook { Entry }
 import ./rules/replay { Recording, Replay }
+import ./rules/tour { Tour }
 import ./rules/tub { tick_seconds }
 import ./rules/voyage { Voyage }
 import ./saved
@@ -20,6 +21,10 @@ const seconds_before_result = 1.2
 pub data Ghost { replay: Replay, pose: Pose = Pose {} }
 
 pub var course = Course.morning
+
+// The tour that this crossing is a leg of. It counts the leg from the moment of arrival.
+pub var tour: Tour? = none
+
 pub var voyage = Voyage(Course.morning.bay())
 pub var pose = Pose {}
 pub var ghost: Ghost? = none
@@ -44,10 +49,31 @@ tested claim if @ghost?.replay.voyage is some(rival) {
     and (rival.ticks == @voyage.ticks or rival.stage == :arrived or @stage == :arrived)
 }
 
+// A tour has the very water that's in the tub, and has counted this leg exactly if it has arrived.
+tested claim if @tour is some(tour) {
+  (tour.cups == @voyage.bath.remaining or not tour.has_begun())
+    and tour.legs.size == Int(@course) + if @stage == :arrived { 1 } else { 0 }
+}
+
 // Abandons any crossing, and waits at the start of this course with a full bath.
 pub fn moor_at(chosen: Course) {
+  @tour = none
+  moor(chosen, Voyage(chosen.bay()))
+}
+
+// Abandons any crossing, and waits where the saved tour stands.
+pub fn moor_on_tour() {
+  @tour = saved.tour
+  moor(saved.tour.course(), saved.tour.moor())
+}
+
+task open_on_unfinished_tour {
+  if saved.tour.has_begun() { moor_on_tour() }
+}
+
+fn moor(chosen: Course, take moored: Voyage) {
   @course = chosen
-  @voyage = Voyage(chosen.bay())
+  @voyage = moored
   @recording = Recording {}
   @pose = Pose {}
   @ghost = none
@@ -57,7 +83,10 @@ pub fn moor_at(chosen: Course) {
   @seconds_ashore = 0.0
 }
 
-pub fn start_over() { moor_at(@course) }
+// On a tour, this goes on to the next leg if this one has arrived.
+pub fn start_over() {
+  if @tour is none { moor_at(@course) } else { moor_on_tour() }
+}
 
 pub fn pause() {
   @grip = Grip()
@@ -108,17 +137,30 @@ fn play_tick() {
   }
 
   if edit @ghost is some(ghost) { ghost.replay.advance() }
+  if @stage != stage_before or events.spill.total() > 0 { keep_tour() }
 }
 
 fn cast_off() {
+  if @tour is not none { return }
+
   best = saved.logbook.best(@course) else return
   @ghost = Ghost { replay: Replay(@course.bay(), best.recording) }
 }
 
 fn arrive() {
+  if @tour is not none { return sound.play_fanfare(0) }
+
   score = @voyage.score()
   sound.play_fanfare(@course.ducks_for(score))
   @is_new_best = saved.log_crossing(@course, Entry { score, recording: @recording })
+}
+
+// Each spill is saved at once, so that leaving the page can't bring its cups back.
+fn keep_tour() {
+  var latest = @tour else return
+  latest.follow(@voyage, @recording)
+  saved.keep_tour(latest)
+  @tour = latest
 }
 
 // A key that's let go in another window is never reported, so leaving lets go of the line.

@@ -3,6 +3,7 @@ import widgets/tabs
 import ./ducks { Ducks, next_goal }
 import ./game
 import ./rules/courses { Course, describe }
+import ./rules/tour { Tour, leg_title }
 import ./saved
 
 pub view Title() {
@@ -32,29 +33,56 @@ pub view Lesson() {
   </section>
 }
 
+type Choice = crossing(Course) | grand_tour
+
+const choices: List<Choice> = Course.all.map(course => Choice.crossing(course)) + [Choice.grand_tour]
+
 pub view CoursePicker() {
   <section class="panel courses" aria-label="Choose a crossing">
     <tabs.Tabs
       id="courses"
       aria-label="Crossings"
-      items={Course.all}
-      selected={game.course}
-      on.select={game.moor_at(value)}
+      items={choices}
+      selected={if game.tour is none { Choice.crossing(game.course) } else { Choice.grand_tour }}
+      on.select={if value is :crossing(course) { game.moor_at(course) } else { game.moor_on_tour() }}
     >
-      view label(course) {
-        "{Int(course) + 1}"<span class="sr-only">" {course.title} "</span>
-        <Ducks count={saved.logbook.ducks(course)}/>
+      view label(choice) {
+        if choice is :crossing(course) {
+          "{Int(course) + 1}"<span class="sr-only">" {course.title} "</span>
+          <Ducks count={saved.logbook.ducks(course)}/>
+        } else {
+          <span class="sr-only">"Grand "</span>"Tour"
+          <Ducks count={0}/>
+        }
       }
     </tabs.Tabs>
     <tabs.Panel id="courses">
-      <h2>{game.course.title}</h2>
-      <p class="blurb">{describe(game.course)}</p>
-      <p class="best">
-        if saved.logbook.best(game.course) is some(best) {
-          "Best {best.score.points().with_commas()}. "
-        }
-        <span>{next_goal(game.course)}</span>
-      </p>
+      if game.tour is some(tour) { <AboutTour tour={tour}/> } else { <AboutCourse/> }
     </tabs.Panel>
   </section>
+}
+
+view AboutCourse() {
+  <h2>{game.course.title}</h2>
+  <p class="blurb">{describe(game.course)}</p>
+  <p class="best">
+    if saved.logbook.best(game.course) is some(best) {
+      "Best {best.score.points().with_commas()}. "
+    }
+    <span>{next_goal(game.course)}</span>
+  </p>
+}
+
+view AboutTour(tour: Tour) {
+  <div class="tour">
+    <h2>"Grand Tour"</h2>
+    <p class="leg"><b>{leg_title(game.course)}</b>": {game.course.title}"</p>
+    <p class="standing">
+      if tour.has_begun() {
+        "{tour.cups} cups left. Total {tour.total().with_commas()}."
+      } else {
+        "Five crossings on one bath."
+      }
+    </p>
+  </div>
 }

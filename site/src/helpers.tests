@@ -1,4 +1,6 @@
+import json
 import test_tabs { BrowserTab, becomes_true, css, open_blank_tab, wait }
+import ./rules/sailing { held_through }
 
 // Opens the game at ten frames a second, which plays the same and is quicker to test. A touch
 // screen gets larger buttons and text.
@@ -43,3 +45,27 @@ pub fn is_wet(tab: BrowserTab, x: F64, y: F64) -> Bool {
   color = tab.color_at(css("#cutaway"), x * scale, y * scale)
   color.b - color.r > 80
 }
+
+pub fn choose_tour(tab: BrowserTab) { tab.click(css("[role=tab]:last-child")) }
+
+// Saves a tour that has held through this many legs, as another tab would.
+pub fn save_tour(tab: BrowserTab, legs: Int, ticks_waited: Int = 0) {
+  tab.store(:local, "bathtub-tour", json.encode(held_through(legs, ticks_waited: ticks_waited)))
+}
+
+// Opens a small window on the first moored tick after this many legs.
+pub fn open_tour(legs: Int, has_touch_screen: Bool = false) -> BrowserTab {
+  tab = open_game(has_touch_screen: has_touch_screen)
+  tab.resize(360, 640)
+  if legs > 0 { save_tour(tab, legs) }
+
+  choose_tour(tab)
+  tab
+}
+
+// What a moored tour says about itself.
+pub fn standing(tab: BrowserTab) -> Text { shown(tab, ".tour .leg, .tour .standing") }
+
+pub const on_leg_1 = "Leg 1 of 5: Morning Dip | Five crossings on one bath."
+
+pub fn on_leg_2(cups: Int) -> Text { "Leg 2 of 5: Loofah Narrows | {cups} cups left. Total 1,732." }

@@ -3,6 +3,7 @@ import ./canvases { Painting }
 import ./controls { TugArea }
 import ./game
 import ./rules/score { clock_text }
+import ./rules/tour { leg_title }
 import ./rules/voyage { Cue }
 
 pub view Progress() {
@@ -14,6 +15,7 @@ pub view Progress() {
 
 pub view BathGauge() {
   <section class="panel gauge" aria-label="The bath">
+    if game.tour is not none { <p class="leg">{leg_title(game.course)}</p> }
     <Painting subject={:cutaway}/>
     <dl class="figures">
       <div><dt>"Cups left"</dt><dd id="remaining">{game.voyage.bath.remaining}</dd></div>

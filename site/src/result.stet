@@ -1,10 +1,11 @@
-// The dialog that adds up a finished crossing.
+// The dialogs that add up a finished crossing, leg or tour.
 import widgets/dialog
 import ./controls
 import ./ducks { Ducks, next_goal }
 import ./game
 import ./rules/bath { Cups }
 import ./rules/score { Score, clock_text }
+import ./rules/tour { Tour, leg_title }
 import ./saved
 
 table verdict(cups_spilled: Cups) -> Str {
@@ -15,40 +16,71 @@ table verdict(cups_spilled: Cups) -> Str {
 }
 
 pub view ResultDialog(score: Score) {
+  <Result label="Your crossing">
+    <Ducks count={game.course.ducks_for(score)}/>
+    <Heading words={verdict(game.voyage.bath.spilled)}/>
+    <dl class="sum">
+      <ScoreRows score={score} spilled={game.voyage.bath.spilled}/>
+      <Row label="Score" points={score.points()}/>
+    </dl>
+    <Best points={saved.logbook.best(game.course)?.score.points()} goal={next_goal(game.course)}/>
+    <footer>
+      <button on.click={game.start_over()}>"Run another bath"</button>
+      <button class="primary" on.click={moor_at_next_crossing()}>"Next crossing"</button>
+    </footer>
+  </Result>
+}
+
+fn moor_at_next_crossing() {
+  if game.course.next() is some(next) { game.moor_at(next) } else { game.moor_on_tour() }
+}
+
+pub view LegDialog(tour: Tour, score: Score) {
+  live spilled = tour.spilled_on(Int(game.course))
+
+  <Result label="Your leg">
+    <Heading words={verdict(@spilled)}/>
+    <dl class="sum">
+      <ScoreRows score={score} spilled={@spilled}/>
+      <Row label={leg_title(game.course)} points={score.points()}/>
+      <Row label="Total so far" points={tour.total()}/>
+    </dl>
+    <footer><button class="primary" on.click={game.moor_on_tour()}>"Next leg"</button></footer>
+  </Result>
+}
+
+view Result(label: Str, children: view()) {
   <dialog.AlertDialog
     class="result"
-    aria-label="Your crossing"
+    aria-label={label}
     on.close={game.start_over()}
     on.keydown={controls.key_down_in_dialog(event)}
   >
-    <Ducks count={game.course.ducks_for(score)}/>
-    // The focus starts here, so that one tug too many doesn't press a button.
-    <h2 tabindex="-1" autofocus>{verdict(game.voyage.bath.spilled)}</h2>
-    <dl class="sum">
-      <Row label="Across in {clock_text(score.ticks)}" points={score.time_points()}/>
-      <Row
-        label="{score.cups} cups left, {game.voyage.bath.spilled} spilled"
-        points={score.bath_points()}
-      />
-      <Row label="Score" points={score.points()}/>
-    </dl>
-    <p>
-      if game.is_new_best {
-        <b>"That’s your best yet. "</b>
-      } else if saved.logbook.best(game.course) is some(best) {
-        "Your best is {best.score.points().with_commas()}. "
-      }
-      <span>{next_goal(game.course)}</span>
-    </p>
-    <footer>
-      <button on.click={game.start_over()}>"Run another bath"</button>
-      if game.course.next() is some(next) {
-        <button class="primary" on.click={game.moor_at(next)}>"Next crossing"</button>
-      }
-    </footer>
+    children()
   </dialog.AlertDialog>
+}
+
+// The focus starts here, so that one tug too many doesn't press a button.
+view Heading(words: Str) {
+  <h2 tabindex="-1" autofocus>{words}</h2>
+}
+
+view ScoreRows(score: Score, spilled: Cups) {
+  <Row label="Across in {clock_text(score.ticks)}" points={score.time_points()}/>
+  <Row label="{score.cups} cups left, {spilled} spilled" points={score.bath_points()}/>
 }
 
 view Row(label: Str, points: Int) {
   <div><dt>{label}</dt><dd>{points.with_commas()}</dd></div>
+}
+
+view Best(points: Int?, goal: Str) {
+  <p>
+    if game.is_new_best {
+      <b>"That’s your best yet. "</b>
+    } else if points is some(best) {
+      "Your best is {best.with_commas()}. "
+    }
+    <span>{goal}</span>
+  </p>
 }

@@ -50,6 +50,8 @@ pub fn Tour.is_finished(self) -> Bool {
   @legs.size == leg_count
 }
 
+pub fn leg_title(course: Course) -> Text { "Leg {Int(course) + 1} of {leg_count}" }
+
 // The course of the next leg.
 pub fn Tour.course(self) -> Course {
   require not @is_finished()

@@ -190,7 +190,11 @@ dialog footer button { flex: 1; min-height: 44px }
 .sum > div { display: flex; align-items: baseline; justify-content: space-between; font-variant-numeric: tabular-nums }
 .sum dt { color: inherit; font: inherit }
 .sum dd { font-weight: 800 }
+.sum > :nth-child(3) { padding-top: 4px; border-top: 1px solid }
 .sum > :last-child { padding-top: 4px; border-top: 2px solid; font-size: 1.4rem; font-weight: 800 }
+
+.legs { --row-background: var(--cream); flex: none; border: 0; background: none; font-size: 0.9rem }
+.legs :is(th, td) { height: auto; padding: 2px 0; border: 0; background: none; color: inherit; font-size: inherit }
 
 @media (prefers-reduced-motion: no-preference) {
   .result .won { animation: bob-up 0.5s 0.2s backwards cubic-bezier(0.3, 1.8, 0.6, 1) }
@@ -243,6 +247,16 @@ dialog footer button { flex: 1; min-height: 44px }
   .moored { --lesson-width: 54% }
   .lesson .how-to { display: none }
   .lesson .brief { display: grid }
+}
+
+/* A whole tour's result has to be tighter to fit. */
+@media (max-width: 600px), (max-height: 600px) {
+  .result:has(.legs) { gap: 0; padding: 8px 16px 12px; font-size: 0.85rem; line-height: 1.25 }
+  .result:has(.legs) > * { margin-block: clamp(0px, 5vh - 16px, 10px) 0 }
+  .result:has(.legs) footer { margin-top: 8px }
+  .result:has(.legs) :is(h2, .sum > div) { font-size: 1.2rem }
+  .legs { font-size: 0.8rem }
+  .legs :is(th, td) { padding-block: 1px }
 }
 
 /* There's only room for the title's first line above the kite. */

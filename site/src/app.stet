@@ -3,7 +3,7 @@ import ./controls { TugArea }
 import ./game
 import ./harbor
 import ./hud
-import ./result { LegDialog, ResultDialog }
+import ./result { LegDialog, ResultDialog, TourDialog }
 import ./toolbar { PauseDialog, Toolbar }
 
 view Page() {
@@ -29,6 +29,7 @@ view Page() {
     if game.shows_result {
       match game.tour {
         none => <ResultDialog score={game.voyage.score()}/>
+        some(tour) if tour.is_finished() => <TourDialog tour={tour}/>
         some(tour) => <LegDialog tour={tour} score={game.voyage.score()}/>
       }
     }

@@ -4,7 +4,7 @@ import ./drawing/brush { Point }
 import ./drawing/camera { Camera }
 import ./drawing/pose { Pose }
 import ./drawing/rigging { kite_point }
-import ./helpers { hold_space, open_game, save_best }
+import ./helpers { cross_without_steering, hold_space, open_game, open_tour, save_best }
 
 test "the sea fills the bottom of the window" with test_tabs {
   set_time_limit(2m)
@@ -191,6 +191,21 @@ test "however small the screen, a dialog opens with its heading and buttons in v
   expect_dialog_in_view(tab, height)
   goal = tab.bounding_box(css(".result p"))
   expect goal.y + goal.height <= tab.bounding_box(css(".result footer")).y
+}
+
+test "on any screen a tour's results have their heading, their total and their button in view"
+    with test_tabs {
+  set_time_limit(8m)
+  tab = open_tour(each(1, 4), has_touch_screen: each(false, true))
+  cross_without_steering(tab)
+  for_each_size(tab, (_, height) => {
+    expect_dialog_in_view(tab, height)
+    footer = tab.bounding_box(css(".result footer"))
+    figures = tab.bounding_boxes(css(".sum, .result > p"))
+
+    // The footer's shadow hides the 8 pixels above it.
+    expect figures.all(box => box.y + box.height <= footer.y - 8.0)
+  })
 }
 
 fn expect_dialog_in_view(tab: BrowserTab, height: Int) {

@@ -132,12 +132,12 @@ fn play_tick() {
   events = @voyage.advance(line)
   @splashes.advance(@voyage, events, @pose.ahead())
   sound.play_events(events)
+  if @stage != stage_before or events.spill.total() > 0 { keep_tour() }
   if @stage != stage_before {
     if @stage == :arrived { arrive() } else { cast_off() }
   }
 
   if edit @ghost is some(ghost) { ghost.replay.advance() }
-  if @stage != stage_before or events.spill.total() > 0 { keep_tour() }
 }
 
 fn cast_off() {
@@ -148,7 +148,11 @@ fn cast_off() {
 }
 
 fn arrive() {
-  if @tour is not none { return sound.play_fanfare(0) }
+  if @tour is some(tour) {
+    sound.play_fanfare(tour.ducks())
+    @is_new_best = tour.is_finished() and saved.log_tour(tour)
+    return
+  }
 
   score = @voyage.score()
   sound.play_fanfare(@course.ducks_for(score))

@@ -1,6 +1,6 @@
 // What's shown while the tub is moored: the title, how to play, and the choice of course.
 import widgets/tabs
-import ./ducks { Ducks, next_goal }
+import ./ducks { Ducks, next_goal, next_tour_goal }
 import ./game
 import ./rules/courses { Course, describe }
 import ./rules/tour { Tour, leg_title }
@@ -52,7 +52,7 @@ pub view CoursePicker() {
           <Ducks count={saved.logbook.ducks(course)}/>
         } else {
           <span class="sr-only">"Grand "</span>"Tour"
-          <Ducks count={0}/>
+          <Ducks count={saved.best_tour.ducks()}/>
         }
       }
     </tabs.Tabs>
@@ -65,12 +65,7 @@ pub view CoursePicker() {
 view AboutCourse() {
   <h2>{game.course.title}</h2>
   <p class="blurb">{describe(game.course)}</p>
-  <p class="best">
-    if saved.logbook.best(game.course) is some(best) {
-      "Best {best.score.points().with_commas()}. "
-    }
-    <span>{next_goal(game.course)}</span>
-  </p>
+  <Best points={saved.logbook.best(game.course)?.score.points()} goal={next_goal(game.course)}/>
 }
 
 view AboutTour(tour: Tour) {
@@ -84,5 +79,13 @@ view AboutTour(tour: Tour) {
         "Five crossings on one bath."
       }
     </p>
+    <Best points={saved.best_tour.tour?.total()} goal={next_tour_goal()}/>
   </div>
+}
+
+view Best(points: Int?, goal: Str) {
+  <p class="best">
+    if points is some(best) { "Best {best.with_commas()}. " }
+    <span>{goal}</span>
+  </p>
 }

@@ -1,6 +1,7 @@
 import json
 import test_tabs { BrowserTab, becomes_true, css, open_blank_tab, wait }
 import ./rules/sailing { held_through }
+import ./rules/tour { BestTour }
 
 // Opens the game at ten frames a second, which plays the same and is quicker to test. A touch
 // screen gets larger buttons and text.
@@ -51,6 +52,13 @@ pub fn choose_tour(tab: BrowserTab) { tab.click(css("[role=tab]:last-child")) }
 // Saves a tour that has held through this many legs, as another tab would.
 pub fn save_tour(tab: BrowserTab, legs: Int, ticks_waited: Int = 0) {
   tab.store(:local, "bathtub-tour", json.encode(held_through(legs, ticks_waited: ticks_waited)))
+}
+
+// Saves a best tour that held through every leg. It's worth 7,262, or 7,576 if it waited 6 ticks.
+pub fn save_best_tour(tab: BrowserTab, ticks_waited: Int = 0) {
+  var best = BestTour()
+  expect best.add(held_through(5, ticks_waited: ticks_waited))
+  tab.store(:local, "bathtub-best-tour", json.encode(best))
 }
 
 // Opens a small window on the first moored tick after this many legs.

@@ -1,9 +1,12 @@
 // The dialogs that add up a finished crossing, leg or tour.
+import fields { Fields }
+import extra/data_table
 import widgets/dialog
 import ./controls
-import ./ducks { Ducks, next_goal }
+import ./ducks { Ducks, next_goal, next_tour_goal }
 import ./game
 import ./rules/bath { Cups }
+import ./rules/courses { Course }
 import ./rules/score { Score, clock_text }
 import ./rules/tour { Tour, leg_title }
 import ./saved
@@ -46,6 +49,37 @@ pub view LegDialog(tour: Tour, score: Score) {
       <Row label="Total so far" points={tour.total()}/>
     </dl>
     <footer><button class="primary" on.click={game.moor_on_tour()}>"Next leg"</button></footer>
+  </Result>
+}
+
+pub data LegRow { title: Text, time: Text, spilled: Int, points: Text }
+pub LegRow is Fields
+
+fn leg_rows(tour: Tour) -> List<LegRow> {
+  List.filled_by(tour.legs.size, leg => LegRow {
+    title: Course.all[leg].title,
+    time: clock_text(tour.legs[leg].score.ticks),
+    spilled: tour.spilled_on(leg),
+    points: tour.legs[leg].score.points().with_commas(),
+  })
+}
+
+pub view TourDialog(tour: Tour) {
+  live columns = [
+    data_table.column("title", "Leg", sortable: false),
+    data_table.column("time", "Time", sortable: false, numeric: true),
+    data_table.column("spilled", "Spilled", sortable: false),
+    data_table.column("points", "Points", sortable: false, numeric: true),
+  ]
+  live legs = data_table.table(leg_rows(tour), row => row.title, @columns)
+
+  <Result label="Your tour">
+    <Ducks count={tour.ducks()}/>
+    <Heading words="Home with {tour.cups} cups!"/>
+    <data_table.Table table={@legs} label="The legs" cards={false} class="legs"/>
+    <dl class="sum"><Row label="Total" points={tour.total()}/></dl>
+    <Best points={saved.best_tour.tour?.total()} goal={next_tour_goal()}/>
+    <footer><button class="primary" on.click={game.moor_on_tour()}>"Another tour"</button></footer>
   </Result>
 }
 

@@ -2,7 +2,7 @@
 import storage
 import ./rules/courses { Course }
 import ./rules/logbook { Entry, Logbook }
-import ./rules/tour { Tour }
+import ./rules/tour { BestTour, Tour }
 
 live logbook_slot = storage.slot("bathtub-logbook", Logbook())
 pub live logbook = @logbook_slot.value
@@ -18,6 +18,13 @@ live tour_slot = storage.slot("bathtub-tour", Tour())
 pub live tour = @tour_slot.value
 
 pub fn keep_tour(latest: Tour) { @tour_slot.set(if latest.is_finished() { Tour() } else { latest }) }
+
+// This has a slot of its own, so that damage to the unfinished tour can't cost it.
+live best_tour_slot = storage.slot("bathtub-best-tour", BestTour())
+pub live best_tour = @best_tour_slot.value
+
+// Returns whether it's a new best.
+pub fn log_tour(finished: Tour) -> Bool { @best_tour_slot.change(it => it.add(finished)) }
 
 live mute_slot = storage.slot("bathtub-muted", false)
 pub live is_muted = @mute_slot.value

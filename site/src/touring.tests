@@ -1,8 +1,8 @@
 // Sailing the Grand Tour's legs on the page.
 import test_tabs { css, role, wait }
 import ./helpers {
-  choose_tour, cross_without_steering, hold_space, on_leg_1, on_leg_2, open_game, open_tour, shown,
-  standing,
+  choose_tour, cross_without_steering, hold_space, on_leg_1, on_leg_2, open_game, open_tour,
+  save_best_tour, save_tour, shown, standing,
 }
 
 with test_tabs
@@ -94,4 +94,52 @@ test "the last course leads to the tour" {
   cross_without_steering(tab)
   tab.click("Next crossing")
   expect shown(tab, "h2") == "Grand Tour" and standing(tab) == on_leg_1
+}
+
+test "a whole tour lists its legs, wins a duck and is the best, and no course gains by it" {
+  set_time_limit(8m)
+  tab = open_tour(0)
+  for leg in 1..=5 {
+    expect standing(tab).starts_with("Leg {leg} of 5")
+    cross_without_steering(tab)
+    if leg < 5 { tab.click("Next leg") }
+  }
+
+  expect tab.texts(css(".legs tr")) == [
+    "Leg Time Spilled Points",
+    "Morning Dip 46.7 s 67 1,732",
+    "Loofah Narrows 41.2 s 84 1,674",
+    "Pumice Rocks 51.5 s 55 1,358",
+    "Cold Shower 46.2 s 67 1,330",
+    "Midnight Soak 54.3 s 0 1,168",
+  ]
+  expect shown(tab, ".result h2, .sum") == "Home with 227 cups! | Total 7,262"
+  expect tab.name_of(css(".result .ducks")) == "1 of 3 ducks"
+  expect shown(tab, ".result > p") == "That’s your best yet. Score 8,400 for a second duck."
+
+  tab.reload()
+  expect shown(tab, "h2") == "Morning Dip" and tab.count(css(".courses .won")) == 1
+  expect tab.stored(:local, "bathtub-logbook") is none
+  tab.click(role(:tab, "Grand Tour 1 of 3 ducks"))
+  expect standing(tab) == on_leg_1
+  expect shown(tab, ".best") == "Best 7,262. Score 8,400 for a second duck."
+}
+
+test "only a higher total is a new best, and every way out of the result begins afresh" {
+  set_time_limit(5m)
+  (best_waited, ticks_waited, words, best, way_out) = each(
+    (0, 6, "That’s your best yet.", "7,576", "Another tour"),
+    (0, 0, "Your best is 7,262.", "7,262", "r"),
+    (6, 0, "Your best is 7,576.", "7,576", "escape"),
+  )
+
+  tab = open_game()
+  save_best_tour(tab, ticks_waited: best_waited)
+  save_tour(tab, 4, ticks_waited: ticks_waited)
+  choose_tour(tab)
+  cross_without_steering(tab)
+  expect shown(tab, ".result > p").starts_with(words)
+  if way_out == "Another tour" { tab.click(way_out) } else { tab.press(way_out) }
+
+  expect standing(tab) == on_leg_1 and shown(tab, ".best").starts_with("Best {best}.")
 }

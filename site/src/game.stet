@@ -71,6 +71,13 @@ task open_on_unfinished_tour {
   if saved.tour.has_begun() { moor_on_tour() }
 }
 
+// A finished tour is no longer the saved one, so its result stays up.
+task follow_other_tabs {
+  restart on saved.tour
+
+  if @tour is some(tour) and not tour.is_finished() and tour != saved.tour { moor_on_tour() }
+}
+
 fn moor(chosen: Course, take moored: Voyage) {
   @course = chosen
   @voyage = moored
@@ -132,7 +139,9 @@ fn play_tick() {
   events = @voyage.advance(line)
   @splashes.advance(@voyage, events, @pose.ahead())
   sound.play_events(events)
-  if @stage != stage_before or events.spill.total() > 0 { keep_tour() }
+  is_news = @stage != stage_before or events.spill.total() > 0
+  if is_news and not keep_tour() { return moor_on_tour() }
+
   if @stage != stage_before {
     if @stage == :arrived { arrive() } else { cast_off() }
   }
@@ -159,12 +168,16 @@ fn arrive() {
   @is_new_best = saved.log_crossing(@course, Entry { score, recording: @recording })
 }
 
-// Each spill is saved at once, so that leaving the page can't bring its cups back.
-fn keep_tour() {
-  var latest = @tour else return
+// Each spill is saved at once, so that leaving the page can't bring its cups back. Returns false if
+// another tab has changed the tour, and this one hadn't yet heard.
+fn keep_tour() -> Bool {
+  seen = @tour else return true
+  var latest = seen
   latest.follow(@voyage, @recording)
-  saved.keep_tour(latest)
+  if latest != seen and not saved.replace_tour(seen, latest) { return false }
+
   @tour = latest
+  true
 }
 
 // A key that's let go in another window is never reported, so leaving lets go of the line.

@@ -17,7 +17,15 @@ live tour_slot = storage.slot("bathtub-tour", Tour())
 // The unfinished tour, or a new one if there's none.
 pub live tour = @tour_slot.value
 
-pub fn keep_tour(latest: Tour) { @tour_slot.set(if latest.is_finished() { Tour() } else { latest }) }
+// Returns false, and saves nothing, if another tab has changed the tour since it was `seen`.
+pub fn replace_tour(seen: Tour, latest: Tour) -> Bool {
+  @tour_slot.change(it => {
+    if it != seen { return false }
+
+    it = if latest.is_finished() { Tour() } else { latest }
+    true
+  })
+}
 
 // This has a slot of its own, so that damage to the unfinished tour can't cost it.
 live best_tour_slot = storage.slot("bathtub-best-tour", BestTour())

@@ -1,0 +1,118 @@
+// What becomes of a tour when the page is reloaded, or open twice, or can't save.
+import json
+import test_tabs { BrowserTab, becomes_true, css, role, wait }
+import ./helpers {
+  choose_tour, cross_without_steering, hold_space, on_leg_1, on_leg_2, open_game, open_tour, shown,
+  standing,
+}
+import ./rules/sailing { held_through }
+
+with test_tabs
+
+test "a leg counts on arrival, before its result shows" {
+  set_time_limit(4m)
+  tab = open_tour(0)
+  tab.set_frame_rate(4)
+  hold_space(tab, 47250ms)
+  expect shown(tab, "#time") == "46.7 s" and not tab.is_visible(css(".result"))
+  if each(true, false) { tab.reload() } else { tab.press("r") }
+
+  expect standing(tab) == on_leg_2(433)
+}
+
+test "reloading gives back no water" {
+  set_time_limit(3m)
+  tab = open_tour(1)
+  tab.set_frame_rate(4)
+  hold_space(tab, 15s)
+  tab.reload()
+  expect standing(tab) == on_leg_2(420)
+}
+
+// Returns the cups that are left, while the wave is still pouring out.
+fn start_spilling(tab: BrowserTab) -> Int {
+  for _ in 0..4 {
+    tab.press("space")
+    wait(100ms)
+  }
+
+  shown(tab, "#remaining").to_int() else panic("the cups aren't showing")
+}
+
+test "closing the page in the middle of a spill gives back none of it" {
+  set_time_limit(2m)
+  tab = open_tour(1)
+  cups = start_spilling(tab)
+  tab.close()
+  expect cups < 433 and standing(open_game()) == on_leg_2(cups)
+}
+
+test "a tour isn't kept until its first leg is finished" {
+  set_time_limit(2m)
+  tab = open_tour(0)
+  expect start_spilling(tab) < 500
+  tab.reload()
+  expect shown(tab, "h2") == "Morning Dip" and tab.stored_keys(:local).is_empty()
+}
+
+test "a spill in another tab moors this one, with the cups that are left" {
+  set_time_limit(4m)
+  first = open_tour(1)
+  first.set_frame_rate(1)
+  if each(false, true) {
+    hold_space(first, 1s)
+    first.press("p")
+    expect first.is_visible("Paused")
+  }
+
+  second = open_game()
+  second.resize(360, 640)
+  second.set_frame_rate(4)
+  second.press("r")
+  hold_space(second, 15s)
+  expect standing(first) == on_leg_2(420) and not first.is_visible(role(:dialog))
+  first.press("r")
+  expect standing(first) == on_leg_2(420)
+  expect shown(second, ".gauge dd") == "420 | 80"
+}
+
+test "when two tabs sail a leg at once, only one goes on, and the leg counts once" {
+  set_time_limit(5m)
+  tabs = [open_tour(1), open_tour(1)]
+  for tab in tabs {
+    tab.set_frame_rate(4)
+    tab.press("r")
+    tab.key_down("space")
+  }
+
+  wait(1s)
+  expect tabs.all(tab => tab.is_visible(css("#time")))
+  expect becomes_true(60s, () => tabs.any(tab => tab.is_visible(css(".result"))))
+  expect tabs.count(tab => tab.is_visible(css(".result"))) == 1
+  for tab in tabs {
+    tab.press("r")
+    expect standing(tab) == "Leg 3 of 5: Pumice Rocks | 349 cups left. Total 3,406."
+  }
+}
+
+test "a tab that missed another's save drops its try, and doesn't save over it" {
+  set_time_limit(2m)
+  tab = open_tour(1)
+  tab.set_frame_rate(4)
+  newer = json.encode(held_through(2))
+  tab.store(:local, "bathtub-tour", newer, is_heard: false)
+  hold_space(tab, 15s)
+  expect standing(tab) == "Leg 3 of 5: Pumice Rocks | 349 cups left. Total 3,406."
+  expect tab.stored(:local, "bathtub-tour") == newer
+}
+
+test "another tab's tour doesn't disturb a single crossing" {
+  set_time_limit(2m)
+  tab = open_game()
+  hold_space(tab, 500ms)
+  tab.store(:local, "bathtub-tour", json.encode(held_through(1)))
+  expect shown(tab, "#time, #remaining") == "0.5 s | 500"
+  tab.press("r")
+  choose_tour(tab)
+  expect standing(tab) == on_leg_2(433)
+}

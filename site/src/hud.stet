@@ -5,6 +5,7 @@ import ./game
 import ./rules/score { clock_text }
 import ./rules/tour { leg_title }
 import ./rules/voyage { Cue }
+import ./saved
 
 pub view Progress() {
   <dl class="panel figures progress">
@@ -15,7 +16,12 @@ pub view Progress() {
 
 pub view BathGauge() {
   <section class="panel gauge" aria-label="The bath">
-    if game.tour is not none { <p class="leg">{leg_title(game.course)}</p> }
+    if game.tour is not none {
+      <p class="leg">
+        {leg_title(game.course)}
+        if saved.is_tour_unsaved { " (not saved)" }
+      </p>
+    }
     <Painting subject={:cutaway}/>
     <dl class="figures">
       <div><dt>"Cups left"</dt><dd id="remaining">{game.voyage.bath.remaining}</dd></div>

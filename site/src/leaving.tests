@@ -116,3 +116,45 @@ test "another tab's tour doesn't disturb a single crossing" {
   choose_tour(tab)
   expect standing(tab) == on_leg_2(433)
 }
+
+test "if the browser won't save, a tour can still be played, and says so" {
+  set_time_limit(8m)
+  tab = open_tour(0)
+  tab.set_storage_full(true)
+  for leg in 1..=4 {
+    cross_without_steering(tab)
+    expect shown(tab, ".gauge .leg") == "Leg {leg} of 5 (not saved)"
+    expect not tab.screen().contains("couldn't be saved")
+    tab.click("Next leg")
+  }
+
+  cross_without_steering(tab)
+  expect shown(tab, ".sum") == "Total 7,262" and tab.screen().contains("couldn't be saved")
+  tab.press("r")
+  expect standing(tab) == on_leg_1 and shown(tab, ".best").starts_with("Best 7,262.")
+}
+
+test "if saving fails partway, neither starting over nor reloading gives back a cup" {
+  set_time_limit(3m)
+  tab = open_tour(1)
+  tab.set_frame_rate(4)
+  tab.set_storage_full(true)
+  hold_space(tab, 15s)
+  tab.press("r")
+  expect standing(tab) == on_leg_2(420)
+  tab.reload()
+  choose_tour(tab)
+  expect standing(tab) == on_leg_1
+}
+
+test "once the browser saves again, it keeps the tour again" {
+  set_time_limit(3m)
+  tab = open_tour(1)
+  tab.set_storage_full(true)
+  expect start_spilling(tab) < 433
+  tab.set_storage_full(false)
+  cups = start_spilling(tab)
+  expect shown(tab, ".gauge .leg") == "Leg 2 of 5"
+  tab.reload()
+  expect standing(tab) == on_leg_2(cups)
+}

@@ -12,19 +12,32 @@ pub fn log_crossing(course: Course, entry: Entry) -> Bool {
   @logbook_slot.change(it => it.add(course, entry))
 }
 
-live tour_slot = storage.slot("bathtub-tour", Tour())
+const tour_key = "bathtub-tour"
+
+// The usual notice of a failed save would cover the button at every spill.
+live tour_slot = storage.slot(tour_key, Tour(), shows_notice: false)
+pub live is_tour_unsaved = @tour_slot.has_failed
 
 // The unfinished tour, or a new one if there's none.
 pub live tour = @tour_slot.value
 
 // Returns false, and saves nothing, if another tab has changed the tour since it was `seen`.
 pub fn replace_tour(seen: Tour, latest: Tour) -> Bool {
-  @tour_slot.change(it => {
+  was_saved = not @is_tour_unsaved
+  is_replaced = @tour_slot.change(it => {
     if it != seen { return false }
 
     it = if latest.is_finished() { Tour() } else { latest }
     true
   })
+
+  // A reload would open on the last save that worked, and give back the cups spilled since.
+  if was_saved and @is_tour_unsaved { _ = Storage.set(:local, tour_key, none) }
+
+  // `change` takes that removal for another tab's work, and would never save over it.
+  if not was_saved and Storage.get(:local, tour_key) is none { @tour_slot.set(@tour) }
+
+  is_replaced
 }
 
 // This has a slot of its own, so that damage to the unfinished tour can't cost it.

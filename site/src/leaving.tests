@@ -2,8 +2,8 @@
 import json
 import test_tabs { BrowserTab, becomes_true, css, role, wait }
 import ./helpers {
-  choose_tour, cross_without_steering, hold_space, on_leg_1, on_leg_2, open_game, open_tour, shown,
-  standing,
+  choose_tour, cross_without_steering, hold_space, on_leg_1, on_leg_2, open_game, open_tour,
+  save_best, save_best_tour, shown, standing,
 }
 import ./rules/sailing { held_through }
 
@@ -157,4 +157,20 @@ test "once the browser saves again, it keeps the tour again" {
   expect shown(tab, ".gauge .leg") == "Leg 2 of 5"
   tab.reload()
   expect standing(tab) == on_leg_2(cups)
+}
+
+test "an invalid saved tour is ignored, and costs no best" {
+  set_time_limit(2m)
+  (sound, damaged) = each((`],"cups":433`, `],"cups":450`), ("2802", "6"))
+  tab = open_game()
+  save_best(tab, 500)
+  save_best_tour(tab)
+  tab.store(:local, "bathtub-tour", json.encode(held_through(1)).replace(sound, damaged))
+  tab.reload()
+  expect shown(tab, "h2, .best") == "Morning Dip | Best 2,200. All your ducks are in a row."
+  choose_tour(tab)
+  expect standing(tab) == on_leg_1 and shown(tab, ".best").starts_with("Best 7,262.")
+  cross_without_steering(tab)
+  tab.reload()
+  expect standing(tab) == on_leg_2(433)
 }

@@ -2,7 +2,7 @@
 import storage
 import ./rules/courses { Course }
 import ./rules/logbook { Entry, Logbook }
-import ./rules/tour { BestTour, Tour }
+import ./rules/tour { BestTour, Tour, read_best, read_unfinished }
 
 live logbook_slot = storage.slot("bathtub-logbook", Logbook())
 pub live logbook = @logbook_slot.value
@@ -15,7 +15,7 @@ pub fn log_crossing(course: Course, entry: Entry) -> Bool {
 const tour_key = "bathtub-tour"
 
 // The usual notice of a failed save would cover the button at every spill.
-live tour_slot = storage.slot(tour_key, Tour(), shows_notice: false)
+live tour_slot = storage.slot(tour_key, Tour(), from_text: read_unfinished, shows_notice: false)
 pub live is_tour_unsaved = @tour_slot.has_failed
 
 // The unfinished tour, or a new one if there's none.
@@ -41,7 +41,7 @@ pub fn replace_tour(seen: Tour, latest: Tour) -> Bool {
 }
 
 // This has a slot of its own, so that damage to the unfinished tour can't cost it.
-live best_tour_slot = storage.slot("bathtub-best-tour", BestTour())
+live best_tour_slot = storage.slot("bathtub-best-tour", BestTour(), from_text: read_best)
 pub live best_tour = @best_tour_slot.value
 
 // Returns whether it's a new best.

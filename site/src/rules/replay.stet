@@ -3,6 +3,8 @@ import json { Json }
 import ./bath { Cups, starting_cups }
 import ./bay { Bay }
 import ./kite { Line }
+import ./score { Score }
+import ./tub { ticks_per_second }
 import ./voyage { Voyage }
 
 pub data Recording {
@@ -37,4 +39,20 @@ pub fn Replay.new(bay: Bay, recording: Recording) -> Replay {
 pub fn Replay.advance(edit self) {
   changes_so_far = @changes.count(tick => tick <= @voyage.ticks)
   _ = @voyage.advance(if changes_so_far % 2 == 1 { :taut } else { :slack })
+}
+
+// Only this much of a recording is checked, so that a damaged one can't hang the page.
+const most_ticks_checked = 10 * 60 * ticks_per_second
+
+// Whether playing it again arrives with this score.
+pub fn Recording.bears_out(self, bay: Bay, score: Score) -> Bool {
+  var replay = Replay(bay, self)
+  for _ in 0..min(score.ticks, most_ticks_checked) { replay.advance() }
+
+  voyage = replay.voyage
+  if score.ticks > most_ticks_checked {
+    voyage.stage == :under_way and voyage.bath.remaining >= score.cups
+  } else {
+    voyage.stage == :arrived and voyage.score() == score
+  }
 }

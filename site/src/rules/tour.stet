@@ -25,6 +25,7 @@ pub type Tour {
   }
   claim @cups <= cups_before(@legs, @legs.size)
   // Each try at the first leg is a new tour, and nothing spills after the last.
+  claim if @legs.first() is some(first) { first.recording.cups == 500 }
   claim if @legs.is_empty() or @legs.size == leg_count { @cups == cups_before(@legs, @legs.size) }
   // Nothing gives back a cup, or changes a leg that's finished.
   claim every method { @cups <= old @cups and @legs.starts_with(old @legs) }
@@ -73,6 +74,7 @@ pub fn Tour.moor(self) -> Voyage {
 pub fn Tour.follow(edit self, voyage: Voyage, recording: Recording) {
   require not @is_finished() and voyage.bath.remaining <= @cups
   require voyage.bath.remaining <= recording.cups <= cups_before(@legs, @legs.size)
+  require @has_begun() or recording.cups == starting_cups
 
   claim if voyage.stage == :arrived {
     @legs == old @legs + [Entry { score: voyage.score(), recording }]
@@ -142,5 +144,29 @@ pub fn BestTour.add(edit self, finished: Tour) -> Bool {
   if @tour is some(best) and best.total() >= finished.total() { return false }
 
   @tour = finished
+  true
+}
+
+// Decoding a tour checks its type's claims. These two also refuse a leg that wasn't really sailed,
+// since its points could displace a true best.
+pub fn read_unfinished(text: Str) -> Tour? {
+  claim if result is some(tour) { not tour.is_finished() and tour.is_borne_out() }
+
+  tour = try json.try_decode<Tour>(text)
+  if not tour.is_finished() and tour.is_borne_out() { tour } else { none }
+}
+
+pub fn read_best(text: Str) -> BestTour? {
+  claim if result?.tour is some(tour) { tour.is_borne_out() }
+
+  best = try json.try_decode<BestTour>(text)
+  if best.tour is some(tour) and not tour.is_borne_out() { none } else { best }
+}
+
+pub fn Tour.is_borne_out(self) -> Bool {
+  for i, leg in @legs {
+    if not leg.recording.bears_out(Course.all[i].bay(), leg.score) { return false }
+  }
+
   true
 }

@@ -1,4 +1,5 @@
 import ./kite { Line }
+import ./replay { Replay }
 import ./sailing { held_through, hold_on }
 import ./score { Score, clock_text }
 
@@ -38,7 +39,7 @@ test "abandoning the first leg leaves a new tour" {
   expect tour == Tour()
 }
 
-test "however it's sailed and restarted, a tour agrees with a count of each spill and arrival" (
+test "however it's sailed and restarted, a tour counts each spill and leg once, and replays" (
   tries: [[u8; 6]; 10],
 ) {
   var tour = Tour(), spilled = List.filled(5, 0), total = 0
@@ -71,7 +72,18 @@ test "however it's sailed and restarted, a tour agrees with a count of each spil
     }
   }
 
-  expect tour.is_finished()
+  var best = BestTour()
+  expect best.add(tour) and read_best(json.encode(best)) == best
+  expect replayed_total(tour) == total
+}
+
+fn replayed_total(tour: Tour) -> Int {
+  Course.all.sum(course => {
+    var replay = Replay(course.bay(), tour.legs[Int(course)].recording)
+    while replay.voyage.stage != :arrived { replay.advance() }
+
+    replay.voyage.score().points()
+  })
 }
 
 test "the best tour is the first, until one has a higher total" {
@@ -98,3 +110,48 @@ fn totaling(total: Int) -> Tour {
 }
 
 expect totaling(7262).total() == 7262
+
+test "an unfinished tour reads back as it was saved, and a finished one doesn't" {
+  tour = held_through(each(0..=5))
+  expect read_unfinished(json.encode(tour)) == if tour.is_finished() { none } else { some(tour) }
+}
+
+test "a damaged tour is ignored" {
+  (sound, damaged) = each(
+    (`],"cups":349`, `],"cups":350`),
+    (`],"cups":349`, `],"cups":-1`),
+    (`],"cups":349`, `]`),
+    (`"ticks":2802`, `"ticks":2801`),
+    (`"ticks":2802`, `"ticks":2803`),
+    (`"ticks":2802`, `"ticks":0`),
+    (`"ticks":2802`, `"ticks":1000000000000000`),
+    (`2802,"cups":433`, `2802,"cups":434`),
+    (`[0],"cups":433`, `[0],"cups":434`),
+    (`[0],"cups":500`, `[0],"cups":499`),
+    (`[0]`, `[]`),
+    (`}]`, ""),
+  )
+
+  expect read_unfinished(json.encode(held_through(2)).replace(sound, damaged)) is none
+}
+
+expect read_unfinished(`{"legs": [], "cups": 499}`) is none
+
+test "a best tour is ignored if it's unfinished, or doesn't replay to its total" {
+  saved = "\{\"tour\": {json.encode(held_through(5))}\}"
+  expect read_best(saved)?.tour == held_through(5)
+  expect read_best(saved.replace("2802", "2700")) is none
+  expect read_best("\{\"tour\": {json.encode(held_through(4))}\}") is none
+}
+
+test "a leg that drifted for an hour still reads back" {
+  var tour = Tour(), voyage = Tour().moor(), recording = Recording {}
+  while voyage.stage != :arrived {
+    line: Line = if 0 < voyage.ticks < 216_000 { :slack } else { :taut }
+    recording.note(voyage, line)
+    _ = voyage.advance(line)
+  }
+
+  tour.follow(voyage, recording)
+  expect read_unfinished(json.encode(tour)) == tour
+}

@@ -32,6 +32,7 @@ fn keep_painted(canvas: HTMLCanvasElement, subject: Subject) {
       cue: game.cue,
       pose: game.pose,
       ghost: game.ghost?.pose,
+      ghost_cups: game.ghost_cups,
       splashes: game.splashes,
       seconds: game.seconds_shown,
     }

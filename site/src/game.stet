@@ -1,6 +1,7 @@
 // The crossing that's being played, and the loop that runs it.
 import ./drawing/pose { Pose }
 import ./drawing/splashes { Splashes }
+import ./rules/bath { Cups }
 import ./rules/courses { Course }
 import ./rules/grip { Grip, Holder }
 import ./rules/logbook { Entry }
@@ -17,7 +18,7 @@ const longest_frame_seconds = 0.25
 // The tub glides in to the beach for this long before the result covers it.
 const seconds_before_result = 1.2
 
-// The player's best crossing of this course, which is played again beside them.
+// The player's best crossing of this course, or their best tour's leg, played again beside them.
 pub data Ghost { replay: Replay, pose: Pose = Pose {} }
 
 pub var course = Course.morning
@@ -41,6 +42,9 @@ var unplayed_seconds = 0.0
 pub live stage = @voyage.stage
 pub live shows_result = @seconds_ashore >= seconds_before_result
 pub live cue = @voyage.cue()
+
+// On a tour, the race is about the water too, so the ghost shows what it has left.
+pub live ghost_cups: Cups? = if @tour is none { none } else { @ghost?.replay.voyage.bath.remaining }
 
 // The race is fair. The ghost sets off with the player, on the same bay, and keeps the same time.
 tested claim if @ghost?.replay.voyage is some(rival) {
@@ -150,9 +154,8 @@ fn play_tick() {
 }
 
 fn cast_off() {
-  if @tour is not none { return }
-
-  best = saved.logbook.best(@course) else return
+  rival = if @tour is none { saved.logbook.best(@course) } else { saved.best_tour.leg(@course) }
+  best = rival else return
   @ghost = Ghost { replay: Replay(@course.bay(), best.recording) }
 }
 

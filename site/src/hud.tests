@@ -1,5 +1,8 @@
 import test_tabs { BrowserTab, TestColor, css, role, wait }
-import ./helpers { hold_space, is_wet, open_game, save_best, shown }
+import ./helpers {
+  choose_tour, hold_space, is_wet, open_game, open_tour, save_best, save_best_tour, save_tour,
+  shown,
+}
 
 with test_tabs
 
@@ -123,4 +126,29 @@ test "a best on one course doesn't race on another" {
 
   // This course has the same kite, but it's 175 meters long.
   expect charted(tab, 5.6, 6.5 * 140.0 / 175.0).r < 50
+}
+
+test "the best tour's own leg races with the water that it had then" {
+  set_time_limit(3m)
+  tab = open_tour(0)
+  save_best_tour(tab)
+  save_tour(tab, 1, ticks_waited: 6)
+  tab.press("space")
+  wait(2s)
+  expect shown(tab, "#remaining, #rival") == "460 | The best tour’s tub has 433 cups."
+  tab.set_frame_rate(4)
+  wait(13s)
+  expect shown(tab, "#remaining, #rival") == "460 | The best tour’s tub has 420 cups."
+}
+
+test "the best tour races only on a tour, and a course's best only on a single crossing" {
+  set_time_limit(3m)
+  (is_touring, has_best_tour) = (each(false, true), each(false, true))
+  tab = open_game()
+  if has_best_tour { save_best_tour(tab) } else { save_best(tab, 400) }
+  if is_touring { choose_tour(tab) } else { tab.press("r") }
+
+  tab.press("space")
+  wait(2s)
+  expect (charted(tab, 5.6, 6.5).r > 150) == (is_touring == has_best_tour)
 }

@@ -1,7 +1,7 @@
 // The tub on the bay. It's built from stacked rings, so that it can turn and pitch.
 import math { tau }
 import vectors { vec2 }
-import ../rules/bath { Bath, rim_height }
+import ../rules/bath { Bath, Cups, rim_height }
 import ./bath_things { bathwater, brass, draw_duck, draw_steam, porcelain, shower_cap, skin }
 import ./brush { Point, around, curve, scatter }
 import ./pose { Pose }
@@ -56,7 +56,7 @@ pub fn Bathtub.draw(self, warmth: F64, draw_line_from: fn(Point)) {
   @draw_bather()
 }
 
-pub fn Bathtub.draw_as_ghost(self) {
+pub fn Bathtub.draw_as_ghost(self, cups: Cups?) {
   brush = @scene.brush
   brush.faded(@scene.opacity_at(@pose.position), () => {
     for layer in 0..=6 {
@@ -66,7 +66,9 @@ pub fn Bathtub.draw_as_ghost(self) {
 
     brush.shape("{porcelain}99", @ring(1.03, _ => 1.0))
     brush.shape("{bathwater}cc", @ring(0.85, _ => 1.0))
-    brush.label("#173753", @see(0.0, 0.0, 1.0), max(@scale() * 0.4, 11.0), "Best")
+    (middle, size) = (@see(0.0, 0.0, 1.0), max(@scale() * 0.4, 11.0))
+    brush.label("#173753", middle, size, "Best")
+    if cups is some(left) { brush.label("#173753", middle + vec2(0.0, size), size, "{left} cups") }
   })
 }
 

@@ -1,3 +1,4 @@
+import ../rules/bath { Cups }
 import ../rules/courses { Course }
 import ../rules/voyage { Cue, Voyage }
 import ./pose { Pose }
@@ -11,6 +12,8 @@ pub data Frame {
   pose: Pose,
   // The tub that's replaying the player's best crossing.
   ghost: Pose?,
+  // What's left in it, if it's on a tour.
+  ghost_cups: Cups?,
   splashes: read Splashes,
   seconds: F64,
 }

@@ -131,6 +131,8 @@ pub fn BestTour.new() -> BestTour { BestTour {} }
 
 pub fn BestTour.ducks(self) -> Int { @tour?.ducks() else 0 }
 
+pub fn BestTour.leg(self, course: Course) -> read Entry? { (try @tour).legs[Int(course)] }
+
 // Keeps the tour if it's the first, or has a higher total, and returns whether it did.
 pub fn BestTour.add(edit self, finished: Tour) -> Bool {
   require finished.is_finished()

@@ -118,7 +118,7 @@ canvas { display: block }
 .courses { left: var(--edge); bottom: calc(var(--edge) + 2px); width: min(330px, 35%); padding: 14px 16px; container-type: inline-size }
 .courses [role="tablist"] { display: grid; grid-auto-columns: 1fr; grid-auto-flow: column; gap: 4px; margin: 0; border: 0; box-shadow: none; overflow: visible }
 .courses [role="tabpanel"] { margin: 0; padding: 10px 0 0 }
-.courses h2 { font-size: 1.35rem; font-weight: 800 }
+.courses h2:where(:not(dialog *)) { font-size: 1.35rem; font-weight: 800 }
 .courses p { margin: 2px 0 0 }
 .courses .best { margin-top: 6px; font-size: 0.85rem; font-weight: 700 }
 .blurb { min-height: 2lh }
@@ -266,7 +266,7 @@ dialog footer button { flex: 1; min-height: 44px }
 
 @media (max-width: 700px), (max-height: 520px) {
   .blurb { display: none }
-  .courses h2 { font-size: 1.1rem }
+  .courses h2:where(:not(dialog *)) { font-size: 1.1rem }
   .courses [role="tabpanel"] { padding-top: 4px }
   .courses .best { margin: 0; font-size: 0.8rem }
   .lesson .how-to { gap: 2px; font-size: 0.78rem }

@@ -39,9 +39,12 @@ pub fn key_down(event: KeyEvent) {
 }
 
 // A dialog can open while a key is still held, and its repeats mustn't press a button or close it.
-pub fn key_down_in_dialog(event: KeyEvent) {
+pub fn ignore_held_key(event: KeyEvent) {
   if event.repeat and event.key is " " | "Enter" | "Escape" { event.prevent_default() }
+}
 
+pub fn key_down_in_dialog(event: KeyEvent) {
+  ignore_held_key(event)
   run_shortcut(event)
 }
 

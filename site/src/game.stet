@@ -71,6 +71,12 @@ pub fn moor_on_tour() {
   moor(saved.tour.course(), saved.tour.moor())
 }
 
+// If another tab has moved the tour on since it was `seen`, it isn't given up.
+pub fn give_up(seen: Tour) {
+  _ = saved.replace_tour(seen, Tour())
+  moor_on_tour()
+}
+
 task open_on_unfinished_tour {
   if saved.tour.has_begun() { moor_on_tour() }
 }

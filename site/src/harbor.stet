@@ -1,5 +1,7 @@
 // What's shown while the tub is moored: the title, how to play, and the choice of course.
+import widgets/dialog
 import widgets/tabs
+import ./controls
 import ./ducks { Ducks, next_goal, next_tour_goal }
 import ./game
 import ./rules/courses { Course, describe }
@@ -80,7 +82,35 @@ view AboutTour(tour: Tour) {
       }
     </p>
     <Best points={saved.best_tour.tour?.total()} goal={next_tour_goal()}/>
+    // The key withdraws the question if another tab changes the tour.
+    if tour.has_begun() { <NewTour key={(tour.legs.size, tour.cups)} tour={tour}/> }
   </div>
+}
+
+view NewTour(tour: Tour) {
+  var is_asking = false
+
+  <button
+    class="new-tour"
+    on.click={@is_asking = true}
+    on.keydown.enter={if event.repeat { event.prevent_default() }}
+  >
+    "New tour"
+  </button>
+  if @is_asking {
+    <dialog.AlertDialog
+      aria-label="Give up this tour?"
+      on.close={@is_asking = false}
+      on.keydown={controls.ignore_held_key(event)}
+    >
+      <h2>"Give up this tour?"</h2>
+      <p>"You’ll lose its {tour.total().with_commas()} points, and begin again with a full bath."</p>
+      <footer>
+        <button autofocus on.click={@is_asking = false}>"Keep sailing"</button>
+        <button class="danger" on.click={game.give_up(tour)}>"Give up"</button>
+      </footer>
+    </dialog.AlertDialog>
+  }
 }
 
 view Best(points: Int?, goal: Str) {

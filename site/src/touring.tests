@@ -2,7 +2,7 @@
 import test_tabs { css, role, wait }
 import ./helpers {
   choose_tour, cross_without_steering, hold_space, on_leg_1, on_leg_2, open_game, open_tour,
-  save_best_tour, save_tour, shown, standing,
+  save_best, save_best_tour, save_tour, shown, standing,
 }
 
 with test_tabs
@@ -142,4 +142,45 @@ test "only a higher total is a new best, and every way out of the result begins 
   if way_out == "Another tour" { tab.click(way_out) } else { tab.press(way_out) }
 
   expect standing(tab) == on_leg_1 and shown(tab, ".best").starts_with("Best {best}.")
+}
+
+test "New tour asks first, and giving up outlasts a reload and costs no best" {
+  set_time_limit(3m)
+  tab = open_tour(1)
+  save_best(tab, 406)
+  tab.click("New tour")
+  tab.click("Keep sailing")
+  tab.click("New tour")
+  tab.press("escape")
+  expect standing(tab) == on_leg_2(433) and not tab.is_visible(css("dialog"))
+  tab.click("New tour")
+  tab.click("Give up")
+  expect standing(tab) == on_leg_1 and not tab.is_visible("New tour")
+  tab.reload()
+  expect shown(tab, ".best").starts_with("Best 2,012.")
+  choose_tour(tab)
+  hold_space(tab, 100ms)
+  expect shown(tab, ".gauge .leg, .gauge dd") == "Leg 1 of 5 | 500 | 0"
+}
+
+test "a held key neither answers the question nor asks it again" {
+  set_time_limit(2m)
+  tab = open_tour(1)
+  tab.focus("New tour")
+  for is_asking in [true, false] {
+    tab.key_down("enter")
+    tab.key_repeat("enter")
+    tab.key_up("enter")
+    expect tab.is_visible("Give up") == is_asking
+  }
+
+  expect standing(tab) == on_leg_2(433)
+}
+
+test "the question is withdrawn if another tab moves the tour on" {
+  set_time_limit(2m)
+  tab = open_tour(1)
+  tab.click("New tour")
+  save_tour(tab, 2)
+  expect not tab.is_visible("Give up") and standing(tab).starts_with("Leg 3 of 5")
 }

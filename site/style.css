@@ -151,6 +151,18 @@ canvas { display: block }
   .courses [role="tab"] { min-height: 34px; padding: 2px 0; font-size: 0.95rem; line-height: 1.1 }
 }
 
+.tour { display: grid; grid-template: "title again" "leg leg" "standing standing" "best best" / 1fr auto; align-items: center }
+.tour > h2 { grid-area: title; margin: 0; white-space: nowrap }
+.tour .leg { grid-area: leg }
+.tour .standing { grid-area: standing }
+.tour .best { grid-area: best }
+.new-tour { grid-area: again; height: 30px; min-height: 0; padding: 0 8px; font-size: 0.8rem }
+
+@container (max-width: 240px) {
+  .tour { grid-template: "title" "leg" "standing" "best" "again" / 1fr }
+  .new-tour { margin-top: 3px }
+}
+
 /* The toolbar and the dialogs */
 
 .toolbar { top: var(--edge); right: var(--edge); display: flex; padding: 4px }
@@ -224,6 +236,10 @@ dialog footer button { flex: 1; min-height: 44px }
   .moored .tug { left: calc(var(--lesson-width) + 2 * var(--edge)) }
   .moored .tug button { height: 56px; border-radius: 18px }
   .courses { right: var(--edge); bottom: calc(var(--edge) + 72px); width: auto; padding: 8px 10px }
+  .courses [role="tab"] { min-height: 42px; padding: 2px 0; line-height: 1.3 }
+
+  /* A tour takes only three short lines, or the panel would cover the tub. */
+  .tour { grid-template: "title leg again" "standing standing again" "best best best" / auto 1fr auto; column-gap: 6px }
   .lesson { bottom: calc(var(--edge) + 2px); left: var(--edge); width: var(--lesson-width); padding: 4px 10px; border-radius: 12px }
   .lesson .how-to { line-height: 1.25 }
 }
@@ -249,6 +265,10 @@ dialog footer button { flex: 1; min-height: 44px }
   .lesson .brief { display: grid }
 }
 
+@media (max-width: 359px) {
+  .tour .leg span { display: none }
+}
+
 /* A whole tour's result has to be tighter to fit. */
 @media (max-width: 600px), (max-height: 600px) {
   .result:has(.legs) { gap: 0; padding: 8px 16px 12px; font-size: 0.85rem; line-height: 1.25 }
@@ -269,6 +289,8 @@ dialog footer button { flex: 1; min-height: 44px }
   .courses h2:where(:not(dialog *)) { font-size: 1.1rem }
   .courses [role="tabpanel"] { padding-top: 4px }
   .courses .best { margin: 0; font-size: 0.8rem }
+  .courses .tour > h2 { font-size: 0.95rem; line-height: 1.2 }
+  .courses .tour > p { margin: 0; font-size: 0.75rem; line-height: 1.25 }
   .lesson .how-to { gap: 2px; font-size: 0.78rem }
   .figures dd { font-size: 1.15rem }
 }

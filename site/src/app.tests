@@ -4,7 +4,9 @@ import ./drawing/brush { Point }
 import ./drawing/camera { Camera }
 import ./drawing/pose { Pose }
 import ./drawing/rigging { kite_point }
-import ./helpers { cross_without_steering, hold_space, open_game, open_tour, save_best }
+import ./helpers {
+  cross_without_steering, hold_space, open_game, open_tour, save_best, save_best_tour,
+}
 
 test "the sea fills the bottom of the window" with test_tabs {
   set_time_limit(2m)
@@ -37,7 +39,9 @@ test "the kite is drawn on the side that it pulls toward" with test_tabs {
 
 // These have the common screens, and both sides of each size at which the layout changes.
 fn window_sizes() -> List<(Int, Int)> {
-  widths = [320, 340, 390, 480, 520, 522, 568, 600, 601, 667, 700, 701, 768, 1024, 1280, 1920]
+  widths = [
+    320, 340, 359, 360, 390, 480, 520, 522, 568, 600, 601, 667, 700, 701, 768, 1024, 1280, 1920,
+  ]
   heights = [320, 340, 390, 480, 520, 521, 600, 601, 700, 800, 1024]
   sizes = widths.flat_map(width => heights.map(height => (width, height)))
   sizes.filter(((width, height)) => max(width, height) >= 480)
@@ -105,6 +109,55 @@ test "on any screen a crossing's panels fit, and hide neither tub nor kite" with
     expect_panels_to_fit(boxes, width, height)
     expect is_kite_in_sight(boxes, width, height) and is_tub_in_sight(boxes, width, height)
   })
+}
+
+// The second leg has the longest name, and a best makes the goal longer.
+fn open_wordiest_tour(has_touch_screen: Bool) -> BrowserTab {
+  tab = open_tour(1, has_touch_screen: has_touch_screen)
+  save_best_tour(tab)
+  tab
+}
+
+test "on any screen a moored tour's panels fit, and hide no more than a course's do"
+    with test_tabs {
+  set_time_limit(5m)
+  tab = open_wordiest_tour(each(false, true))
+  for_each_size(tab, (width, height) => {
+    boxes = panels(tab)
+    expect_panels_to_fit(boxes, width, height)
+    expect is_kite_in_sight(boxes, width, height)
+    expect is_tub_in_sight(boxes, width, height) or width <= height < 540
+    (panel, parts) = (tab.bounding_box(css(".courses")), tab.bounding_boxes(css(".tour > *")))
+    expect parts.size == 5 and parts.all(part => is_inside(part, panel))
+    expect not tab.overflows_horizontally(css(".tour, .tour > *, [role=tab]"))
+  })
+
+  for width in [320, 360, 540] {
+    tab.resize(width, 540)
+    expect is_tub_in_sight(panels(tab), width, 540)
+  }
+}
+
+test "on any screen a leg's panels fit, name the leg, and hide neither tub nor kite"
+    with test_tabs {
+  set_time_limit(5m)
+  tab = open_wordiest_tour(each(false, true))
+  hold_space(tab, 200ms)
+  for_each_size(tab, (width, height) => {
+    boxes = panels(tab)
+    expect_panels_to_fit(boxes, width, height)
+    expect is_kite_in_sight(boxes, width, height) and is_tub_in_sight(boxes, width, height)
+    expect tab.is_visible("Leg 2 of 5")
+  })
+}
+
+test "however small the screen, New tour asks with its heading and buttons in view" with test_tabs {
+  set_time_limit(2m)
+  (width, height) = each((320, 480), (480, 320))
+  tab = open_wordiest_tour(true)
+  tab.resize(width, height)
+  tab.click("New tour")
+  expect_dialog_in_view(tab, height)
 }
 
 test "an upright phone opens with the kite, the tub, the lesson and the controls in sight"

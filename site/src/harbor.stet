@@ -73,7 +73,7 @@ view AboutCourse() {
 view AboutTour(tour: Tour) {
   <div class="tour">
     <h2>"Grand Tour"</h2>
-    <p class="leg"><b>{leg_title(game.course)}</b>": {game.course.title}"</p>
+    <p class="leg"><b>{leg_title(game.course)}</b><span>": {game.course.title}"</span></p>
     <p class="standing">
       if tour.has_begun() {
         "{tour.cups} cups left. Total {tour.total().with_commas()}."

@@ -7,6 +7,7 @@ import ./controls
 import ./game
 import ./harbor { HowToPlay }
 import ./rules/score { points_per_cup, points_per_second, warm_seconds }
+import ./rules/tour { three_ducks, two_ducks }
 import ./saved
 
 pub view Toolbar() {
@@ -59,6 +60,13 @@ pub view PauseDialog() {
     <p>
       "You score {points_per_cup} points for each cup you arrive with, and {points_per_second} for "
       "each second to spare before the bath goes cold at {warm_seconds} seconds."
+    </p>
+    <p>
+      "The Grand Tour is all five crossings on one bath. Each leg is scored on the cups that reach "
+      "its beach, so an early spill costs again and again. Finishing wins a duck, a total of "
+      "{two_ducks.with_commas()} wins two, and {three_ducks.with_commas()} wins three. After the "
+      "first leg your tour is kept, and starting over or leaving gives back the time, but never "
+      "the water."
     </p>
     <shortcuts.Sheet commands={controls.commands}/>
     <footer>

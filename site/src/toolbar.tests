@@ -79,6 +79,14 @@ test "the help explains the warning of a certain spill, and leaves the shores to
   expect tab.has_text(role(:dialog), "Watch for shores yourself")
 }
 
+test "the help explains the Grand Tour" {
+  set_time_limit(2m)
+  tab = open_game()
+  tab.click("How to play")
+  expect tab.has_text(role(:dialog), "The Grand Tour is all five crossings on one bath.")
+  expect tab.has_text(role(:dialog), "8,400 wins two, and 9,400 wins three")
+}
+
 test "a game that's paused with Escape stays paused while the key is held" {
   set_time_limit(2m)
   tab = open_game()

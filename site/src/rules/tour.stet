@@ -38,7 +38,7 @@ fn cups_before(legs: [Entry], leg: Int) -> Cups {
 }
 
 pub fn Tour.new() -> Tour {
-  claim result.legs.is_empty() and result.cups == 500
+  claim result.legs.is_empty() and result.cups == 500 and result.total() == 0
 
   Tour { legs: [], cups: starting_cups }
 }
@@ -86,14 +86,10 @@ pub fn Tour.follow(edit self, voyage: Voyage, recording: Recording) {
   claim if @has_begun() { @cups == voyage.bath.remaining }
 
   if voyage.stage == :arrived { @legs.push(Entry { score: voyage.score(), recording }) }
-  if @has_begun() { @cups = voyage.bath.remaining }
+  if not @legs.is_empty() { @cups = voyage.bath.remaining }
 }
 
-pub fn Tour.total(self) -> Int {
-  claim result == @legs.sum(leg => leg.score.points())
-
-  @legs.sum(leg => leg.score.points())
-}
+pub fn Tour.total(self) -> Int { @legs.sum(leg => leg.score.points()) }
 
 // This includes the cups that were lost in abandoned tries.
 pub fn Tour.spilled_on(self, leg: Size) -> Cups {

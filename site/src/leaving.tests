@@ -117,6 +117,16 @@ test "another tab's tour doesn't disturb a single crossing" {
   expect standing(tab) == on_leg_2(433)
 }
 
+test "a finished tour's result stays up when another tab begins the next" {
+  set_time_limit(3m)
+  tab = open_tour(4)
+  cross_without_steering(tab)
+  tab.store(:local, "bathtub-tour", json.encode(held_through(1)))
+  expect shown(tab, ".sum") == "Total 7,262"
+  tab.click("Another tour")
+  expect standing(tab) == on_leg_2(433)
+}
+
 test "if the browser won't save, a tour can still be played, and says so" {
   set_time_limit(8m)
   tab = open_tour(0)

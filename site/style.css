@@ -140,6 +140,7 @@ canvas { display: block }
   font-weight: 800;
 }
 
+.courses .word { font-size: 0.85em; line-height: 1lh }
 .courses [role="tab"][aria-selected="true"] { background: var(--ink); color: var(--cream) }
 
 /* The ducks shrink to fit a narrow button. */

@@ -53,7 +53,7 @@ pub view CoursePicker() {
           "{Int(course) + 1}"<span class="sr-only">" {course.title} "</span>
           <Ducks count={saved.logbook.ducks(course)}/>
         } else {
-          <span class="sr-only">"Grand "</span>"Tour"
+          <span class="sr-only">"Grand "</span><span class="word">"Tour"</span>
           <Ducks count={saved.best_tour.ducks()}/>
         }
       }

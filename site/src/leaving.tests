@@ -5,7 +5,7 @@ import ./helpers {
   choose_tour, cross_without_steering, hold_space, on_leg_1, on_leg_2, open_game, open_tour,
   save_best, save_best_tour, shown, standing,
 }
-import ./rules/sailing { held_through }
+import ./rules/sailing { held_through, tapped_through }
 
 with test_tabs
 
@@ -45,6 +45,14 @@ test "closing the page in the middle of a spill gives back none of it" {
   cups = start_spilling(tab)
   tab.close()
   expect cups < 433 and standing(open_game()) == on_leg_2(cups)
+}
+
+test "the page opens on a very slow tour with thousands of tugs" {
+  set_time_limit(2m)
+  tab = open_game()
+  tab.store(:local, "bathtub-tour", json.encode(tapped_through(4)))
+  tab.reload()
+  expect standing(tab).starts_with("Leg 5 of 5")
 }
 
 test "a tour isn't kept until its first leg is finished" {

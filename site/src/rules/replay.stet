@@ -33,11 +33,11 @@ pub type Replay { pub readonly voyage: Voyage, changes: List<Int> }
 
 pub fn Replay.new(bay: Bay, recording: Recording) -> Replay {
   voyage = Voyage(bay, kite_ticks: recording.kite_ticks, cups: recording.cups)
-  Replay { voyage, changes: recording.changes }
+  Replay { voyage, changes: recording.changes.sorted() }
 }
 
 pub fn Replay.advance(edit self) {
-  changes_so_far = @changes.count(tick => tick <= @voyage.ticks)
+  changes_so_far = @changes.partition_point(tick => tick <= @voyage.ticks)
   _ = @voyage.advance(if changes_so_far % 2 == 1 { :taut } else { :slack })
 }
 

@@ -1,4 +1,5 @@
 // Ways for tests to sail a tour, with no page.
+import ./kite { Line }
 import ./replay { Recording }
 import ./tour { Tour }
 
@@ -19,6 +20,23 @@ pub fn hold_on(edit tour: Tour, ticks_waited: Int = 0, ticks_held: Int? = none) 
 pub fn held_through(legs: Int, ticks_waited: Int = 0) -> Tour {
   var tour = Tour()
   for leg in 0..legs { hold_on(edit tour, ticks_waited: if leg == 0 { ticks_waited } else { 0 }) }
+
+  tour
+}
+
+// A tour that has only tapped the line, so each leg has taken over ten minutes and 2,000 tugs.
+pub fn tapped_through(legs: Int) -> Tour {
+  var tour = Tour()
+  for _ in 0..legs {
+    var voyage = tour.moor(), recording = Recording {}
+    while voyage.stage != :arrived {
+      line: Line = if voyage.ticks % 23 == 0 { :taut } else { :slack }
+      recording.note(voyage, line)
+      _ = voyage.advance(line)
+    }
+
+    tour.follow(voyage, recording)
+  }
 
   tour
 }

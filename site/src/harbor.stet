@@ -37,7 +37,8 @@ pub view Lesson() {
 
 type Choice = crossing(Course) | grand_tour
 
-const choices: List<Choice> = Course.all.map(course => Choice.crossing(course)) + [Choice.grand_tour]
+const choices: List<Choice> =
+  Course.all.map(course => Choice.crossing(course)) + [Choice.grand_tour]
 
 pub view CoursePicker() {
   <section class="panel courses" aria-label="Choose a crossing">
@@ -46,7 +47,9 @@ pub view CoursePicker() {
       aria-label="Crossings"
       items={choices}
       selected={if game.tour is none { Choice.crossing(game.course) } else { Choice.grand_tour }}
-      on.select={if value is :crossing(course) { game.moor_at(course) } else { game.moor_on_tour() }}
+      on.select={
+        if value is :crossing(course) { game.moor_at(course) } else { game.moor_on_tour() }
+      }
     >
       view label(choice) {
         if choice is :crossing(course) {
@@ -104,7 +107,9 @@ view NewTour(tour: Tour) {
       on.keydown={controls.ignore_held_key(event)}
     >
       <h2>"Give up this tour?"</h2>
-      <p>"You’ll lose its {tour.total().with_commas()} points, and begin again with a full bath."</p>
+      <p>
+        "You’ll lose its {tour.total().with_commas()} points, and begin again with a full bath."
+      </p>
       <footer>
         <button autofocus on.click={@is_asking = false}>"Keep sailing"</button>
         <button class="danger" on.click={game.give_up(tour)}>"Give up"</button>

@@ -76,4 +76,6 @@ pub fn standing(tab: BrowserTab) -> Text { shown(tab, ".tour .leg, .tour .standi
 
 pub const on_leg_1 = "Leg 1 of 5: Morning Dip | Five crossings on one bath."
 
-pub fn on_leg_2(cups: Int) -> Text { "Leg 2 of 5: Loofah Narrows | {cups} cups left. Total 1,732." }
+pub fn on_leg_2(cups: Int) -> Text {
+  "Leg 2 of 5: Loofah Narrows | {cups} cups left. Total 1,732."
+}

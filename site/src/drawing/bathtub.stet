@@ -68,7 +68,9 @@ pub fn Bathtub.draw_as_ghost(self, cups: Cups?) {
     brush.shape("{bathwater}cc", @ring(0.85, _ => 1.0))
     (middle, size) = (@see(0.0, 0.0, 1.0), max(@scale() * 0.4, 11.0))
     brush.label("#173753", middle, size, "Best")
-    if cups is some(left) { brush.label("#173753", middle + vec2(0.0, size), size, "{left} cups") }
+    if cups is some(left) {
+      brush.label("#173753", middle + vec2(0.0, size), size, "{left} cups")
+    }
   })
 }
 

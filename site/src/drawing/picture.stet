@@ -23,7 +23,10 @@ pub fn draw_picture(brush: Brush, frame: Frame) {
   draw_wake(scene, splashes)
   draw_ropes(scene, voyage.bay)
   draw_land(scene, voyage.bay)
-  if ghost is some(rival) { Bathtub { scene, pose: rival, bath: Bath() }.draw_as_ghost(ghost_cups) }
+  if ghost is some(rival) {
+    Bathtub { scene, pose: rival, bath: Bath() }.draw_as_ghost(ghost_cups)
+  }
+
   if voyage.stage != :arrived { draw_aim(scene, pose, cue) }
 
   tub = Bathtub { scene, pose, bath: voyage.bath }

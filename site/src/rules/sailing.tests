@@ -19,7 +19,9 @@ pub fn hold_on(edit tour: Tour, ticks_waited: Int = 0, ticks_held: Int? = none) 
 // A tour that has held through this many legs, and waited only before the first.
 pub fn held_through(legs: Int, ticks_waited: Int = 0) -> Tour {
   var tour = Tour()
-  for leg in 0..legs { hold_on(edit tour, ticks_waited: if leg == 0 { ticks_waited } else { 0 }) }
+  for leg in 0..legs {
+    hold_on(edit tour, ticks_waited: if leg == 0 { ticks_waited } else { 0 })
+  }
 
   tour
 }

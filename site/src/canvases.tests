@@ -102,3 +102,17 @@ test "both pictures of the bath show the water that the tour has left" {
   hold_space(tab, 100ms)
   expect is_wet(tab, 150.0, level) and not is_wet(tab, 150.0, level - 3.0)
 }
+
+test "no stream, drop or label lingers from the seconds that a rewind undid" {
+  set_time_limit(2m)
+  tab = open_game()
+  wait(1200ms)
+  hold_space(tab, 6100ms)
+  expect streams(tab) == (false, true) and shows_label(tab)
+  expect has_color_near(tab, drop_color, 585, 520)
+  tab.press("z")
+  wait(100ms)
+  expect shown(tab, "#time, .gauge dd") == "1.2 s | 500 | 0"
+  expect streams(tab) == (false, false) and not shows_label(tab)
+  expect not has_color_near(tab, drop_color, 585, 520)
+}

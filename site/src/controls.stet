@@ -4,10 +4,11 @@ import ./game
 import ./saved
 import ./sound
 
-pub type Shortcut = pause | start_over | mute
+pub type Shortcut = pause | rewind | start_over | mute
 
 pub live commands = [
   Command { id: Shortcut.pause, label: "Pause, or go on", keys: "p" },
+  Command { id: Shortcut.rewind, label: "Rewind, once a try", keys: "z" },
   Command { id: Shortcut.start_over, label: "Start over", keys: "r" },
   Command { id: Shortcut.mute, label: "Sound off or on", keys: "m" },
 ]
@@ -20,6 +21,7 @@ fn run_shortcut(event: KeyEvent) {
   shortcut = @listener.press(event, @commands) else return
   match shortcut {
     :pause => if game.is_paused { game.resume() } else { game.pause() }
+    :rewind => game.rewind()
     :start_over => game.start_over()
     :mute => saved.toggle_sound()
   }

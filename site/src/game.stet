@@ -1,11 +1,12 @@
 // The crossing that's being played, and the loop that runs it.
 import ./drawing/pose { Pose }
 import ./drawing/splashes { Splashes }
+import ./rules/attempt { Attempt }
 import ./rules/bath { Cups }
 import ./rules/courses { Course }
 import ./rules/grip { Grip, Holder }
 import ./rules/logbook { Entry }
-import ./rules/replay { Recording, Replay }
+import ./rules/replay { Replay }
 import ./rules/tour { Tour }
 import ./rules/tub { tick_seconds }
 import ./rules/voyage { Voyage }
@@ -21,12 +22,14 @@ const seconds_before_result = 1.2
 // The player's best crossing of this course, or their best tour's leg, played again beside them.
 pub data Ghost { replay: Replay, pose: Pose = Pose {} }
 
+// What goes back with the voyage in a rewind.
+data Sights { pose: Pose, ghost: Ghost? }
+
 pub var course = Course.morning
 
 // The tour that this crossing is a leg of. It counts the leg from the moment of arrival.
 pub var tour: Tour? = none
 
-pub var voyage = Voyage(Course.morning.bay())
 pub var pose = Pose {}
 pub var ghost: Ghost? = none
 pub var splashes = Splashes {}
@@ -34,11 +37,12 @@ pub var seconds_shown = 0.0
 pub var is_paused = false
 pub var is_new_best = false
 
+var attempt: Attempt<Sights> = Attempt(Voyage(Course.morning.bay()))
 var seconds_ashore = 0.0
-var recording = Recording {}
 var grip = Grip()
 var unplayed_seconds = 0.0
 
+pub live voyage = @attempt.voyage
 pub live stage = @voyage.stage
 pub live shows_result = @seconds_ashore >= seconds_before_result
 pub live cue = @voyage.cue()
@@ -90,8 +94,7 @@ task follow_other_tabs {
 
 fn moor(chosen: Course, take moored: Voyage) {
   @course = chosen
-  @voyage = moored
-  @recording = Recording {}
+  @attempt = Attempt(moored, is_on_tour: @tour is not none)
   @pose = Pose {}
   @ghost = none
   @splashes = Splashes {}
@@ -111,6 +114,15 @@ pub fn pause() {
 }
 
 pub fn resume() { @is_paused = false }
+
+pub fn rewind() {
+  sights = @attempt.rewind() else return
+  @pose = sights.pose
+  @ghost = sights.ghost
+  @splashes = Splashes {}
+  @is_paused = false
+  follow_voyages(0.0)
+}
 
 pub fn press(holder: Holder) { @grip.press(holder) }
 pub fn release(holder: Holder) { @grip.release(holder) }
@@ -137,6 +149,10 @@ fn play_frame(seconds: F64) {
     play_tick()
   }
 
+  follow_voyages(seconds)
+}
+
+fn follow_voyages(seconds: F64) {
   @pose.follow(@voyage, seconds, @unplayed_seconds)
   if edit @ghost is some(ghost) {
     ghost.pose.follow(ghost.replay.voyage, seconds, @unplayed_seconds)
@@ -145,8 +161,7 @@ fn play_frame(seconds: F64) {
 
 fn play_tick() {
   (line, stage_before) = (@grip.next_line(), @stage)
-  @recording.note(@voyage, line)
-  events = @voyage.advance(line)
+  events = @attempt.advance(line, Sights { pose: @pose, ghost: @ghost })
   @splashes.advance(@voyage, events, @pose.ahead())
   sound.play_events(events)
   is_news = @stage != stage_before or events.spill.total() > 0
@@ -174,7 +189,7 @@ fn arrive() {
 
   score = @voyage.score()
   sound.play_fanfare(@course.ducks_for(score))
-  @is_new_best = saved.log_crossing(@course, Entry { score, recording: @recording })
+  @is_new_best = saved.log_crossing(@course, Entry { score, recording: @attempt.recording })
 }
 
 // Each spill is saved at once, so that leaving the page can't bring its cups back. Returns false if
@@ -182,7 +197,7 @@ fn arrive() {
 fn keep_tour() -> Bool {
   seen = @tour else return true
   var latest = seen
-  latest.follow(@voyage, @recording)
+  latest.follow(@voyage, @attempt.recording)
   if latest != seen and not saved.replace_tour(seen, latest) { return false }
 
   @tour = latest

@@ -19,7 +19,7 @@ pub type Attempt<Extras> {
   past: Deque<Snapshot<Extras>> = Deque(),
 }
 
-pub fn Attempt.new(take moored: Voyage, is_on_tour: Bool) -> Attempt<Extras> {
+pub fn Attempt.new(take moored: Voyage, is_on_tour: Bool = false) -> Attempt<Extras> {
   require moored.stage == :moored and moored.ticks == 0
 
   Attempt { voyage: moored, is_on_tour }

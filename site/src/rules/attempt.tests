@@ -6,8 +6,8 @@ import ./score { clock_text }
 import ./tour { Tour }
 
 // These tests' extras are the clock's ticks.
-fn morning_dip() -> Attempt<Int> { Attempt(Voyage(Course.morning.bay()), false) }
-fn next_leg(tour: Tour) -> Attempt<Int> { Attempt(tour.moor(), true) }
+fn morning_dip() -> Attempt<Int> { Attempt(Voyage(Course.morning.bay())) }
+fn next_leg(tour: Tour) -> Attempt<Int> { Attempt(tour.moor(), is_on_tour: true) }
 
 fn play(edit attempt: Attempt<Int>, line: Line, ticks: Int) {
   for _ in 0..ticks { _ = attempt.advance(line, attempt.voyage.ticks) }
@@ -119,7 +119,7 @@ test "wherever Z is pressed, a try is just what the lines that were kept would m
   spells: [(u8, Bool); 12],
 ) {
   moored = Voyage(course.bay(), cups: cups)
-  var attempt: Attempt<Int> = Attempt(moored, is_on_tour), kept = List<Line>(), rewinds = 0
+  var attempt: Attempt<Int> = Attempt(moored, is_on_tour: is_on_tour), kept = List<Line>(), rewinds = 0
   for i, (ticks, presses_z) in spells {
     line: Line = if i % 2 == 0 { :slack } else { :taut }
     play(edit attempt, line, ticks)

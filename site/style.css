@@ -187,6 +187,9 @@ dialog footer {
 
 dialog footer button { flex: 1; min-height: 44px }
 
+/* It has a row to itself, so the other buttons don't move when it's offered. */
+dialog footer .rewind { flex-basis: 100% }
+
 /* The result */
 
 .ducks { display: flex; justify-content: center; gap: 0.15em }

@@ -246,6 +246,21 @@ test "however small the screen, a dialog opens with its heading and buttons in v
   expect goal.y + goal.height <= tab.bounding_box(css(".result footer")).y
 }
 
+test "on any screen the pause dialog has its heading and all three buttons in view" with test_tabs {
+  set_time_limit(8m)
+  tab = open_game(has_touch_screen: each(false, true))
+  tab.resize(360, 640)
+  hold_space(tab, 5500ms)
+  tab.press("p")
+  for_each_size(tab, (width, height) => {
+    expect_dialog_in_view(tab, height)
+    (frame, buttons) = (tab.bounding_box(css("dialog")), tab.bounding_boxes(css("dialog button")))
+    expect buttons.size == 3 and buttons.all(button => is_inside(button, frame))
+    expect_panels_to_fit(buttons + [tab.bounding_box(css("dialog h2"))], width, height)
+    expect not tab.overflows_horizontally(css("dialog, dialog button"))
+  })
+}
+
 test "on any screen a tour's results have their heading, their total and their button in view"
     with test_tabs {
   set_time_limit(8m)

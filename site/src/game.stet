@@ -45,6 +45,7 @@ var unplayed_seconds = 0.0
 pub live voyage = @attempt.voyage
 pub live stage = @voyage.stage
 pub live shows_result = @seconds_ashore >= seconds_before_result
+pub live can_rewind = @attempt.can_rewind()
 pub live cue = @voyage.cue()
 
 // On a tour, the race is about the water too, so the ghost shows what it has left.

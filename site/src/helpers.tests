@@ -1,5 +1,5 @@
 import json
-import test_tabs { BrowserTab, becomes_true, css, open_blank_tab, wait }
+import test_tabs { BrowserTab, TestColor, becomes_true, css, open_blank_tab, wait }
 import ./rules/sailing { held_through }
 import ./rules/tour { BestTour }
 
@@ -45,6 +45,13 @@ pub fn is_wet(tab: BrowserTab, x: F64, y: F64) -> Bool {
   scale = tab.bounding_box(css("#cutaway")).width / 300.0
   color = tab.color_at(css("#cutaway"), x * scale, y * scale)
   color.b - color.r > 80
+}
+
+// The chart's color at a place on the first course, which is 34 meters by 140.
+pub fn charted(tab: BrowserTab, across: F64, along: F64) -> TestColor {
+  box = tab.bounding_box(css("#chart"))
+  y = box.height - 10.0 - (box.height - 20.0) * along / 140.0
+  tab.color_at(css("#chart"), box.width * (0.5 + across / 34.0), y)
 }
 
 pub fn choose_tour(tab: BrowserTab) { tab.click(css("[role=tab]:last-child")) }

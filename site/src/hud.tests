@@ -1,6 +1,6 @@
 import test_tabs { BrowserTab, TestColor, css, role, wait }
 import ./helpers {
-  choose_tour, hold_space, is_wet, open_game, open_tour, save_best, save_best_tour, save_tour,
+  charted, choose_tour, hold_space, is_wet, open_game, open_tour, save_best, save_best_tour, save_tour,
   shown,
 }
 
@@ -84,13 +84,6 @@ test "when it's too late, the arrows are red crosses" {
   // The kite is 55 degrees to the left, and the nearest mark is 5.4 meters that way.
   mark = tab.color_at(css("#bay"), 457.0, 552.0)
   expect (mark.r, mark.g) == (232, 48)
-}
-
-// The chart's color at a place on the first course, which is 34 meters by 140.
-fn charted(tab: BrowserTab, across: F64, along: F64) -> TestColor {
-  box = tab.bounding_box(css("#chart"))
-  y = box.height - 10.0 - (box.height - 20.0) * along / 140.0
-  tab.color_at(css("#chart"), box.width * (0.5 + across / 34.0), y)
 }
 
 const tub_color = TestColor { r: 240, g: 112, b: 95, a: 255 }

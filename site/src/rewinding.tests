@@ -1,6 +1,14 @@
 // Rewinding a crossing on the page.
+import json
 import test_tabs { BrowserTab, becomes_true, css, role, wait }
-import ./helpers { hold_space, open_game, open_tour, save_best_tour, save_tour, shown, standing }
+import ./helpers {
+  charted, hold_space, open_game, open_tour, save_best_tour, save_tour, shown, standing,
+}
+import ./rules/courses { Course }
+import ./rules/logbook { Logbook }
+import ./rules/replay { Replay }
+import ./rules/score { clock_text }
+import ./rules/voyage { Voyage }
 
 with test_tabs
 
@@ -14,6 +22,17 @@ fn set_off(tab: BrowserTab) {
 
 fn figures(tab: BrowserTab) -> Text { shown(tab, ".figures dd") }
 
+// This looks at every frame, which `becomes_true` doesn't.
+fn wait_for_clock(tab: BrowserTab, time: Str) {
+  for _ in 0..100 {
+    if shown(tab, "#time") == time { break }
+
+    wait(250ms)
+  }
+
+  expect shown(tab, "#time") == time
+}
+
 fn wait_for_result(tab: BrowserTab) {
   expect becomes_true(90s, () => tab.is_visible(css(".result")))
 }
@@ -22,6 +41,13 @@ fn expect_z_to_do_nothing(tab: BrowserTab) {
   before = tab.screen()
   tab.press("z")
   expect tab.screen() == before
+}
+
+// Leaves the game paused, and Z mustn't close the dialog either.
+fn expect_no_offer(tab: BrowserTab) {
+  tab.press("p")
+  expect shown(tab, "dialog button") == "Start over | Back to the bath"
+  expect_z_to_do_nothing(tab)
 }
 
 test "Z goes back five seconds, and holding on scores just as with no rewind" {
@@ -50,6 +76,7 @@ test "Z needs more than five seconds and works once, and starting over brings an
   wait(7s)
   expect shown(tab, "#time") == "8.0 s"
   expect_z_to_do_nothing(tab)
+  expect_no_offer(tab)
   tab.key_up("space")
   set_off(tab)
   wait(18s)
@@ -111,7 +138,9 @@ test "on a tour, Z gives back no cup, and works again once the spill is five sec
   tab.key_up("space")
   expect shown(tab, ".gauge dd") == cups
   expect_z_to_do_nothing(tab)
-  wait(5s)
+  expect_no_offer(tab)
+  tab.press("p")
+  wait_for_clock(tab, "20.0 s")
   tab.press("z")
   expect shown(tab, "#time, .gauge dd") == "15.0 s | {cups}"
 }
@@ -129,4 +158,77 @@ test "the best tour's tub goes back too, with the water that it had" {
   expect shown(tab, "#remaining, #rival") == "460 | The best tour’s tub has 433 cups."
   wait(5s)
   expect shown(tab, "#remaining, #rival") == "460 | The best tour’s tub has 420 cups."
+}
+
+// How Morning Dip's saved best stands after this many ticks.
+fn saved_best_at(tab: BrowserTab, ticks: Int) -> Voyage {
+  text = tab.stored(:local, "bathtub-logbook") else panic("nothing was saved")
+  logbook = json.decode<Logbook>(text)
+  best = logbook.best(:morning) else panic("the course has no best")
+  var replay = Replay(Course.morning.bay(), best.recording)
+  for _ in 0..ticks { replay.advance() }
+
+  replay.voyage
+}
+
+// The best's tub is a pale spot, and nothing else on the chart is both so red and so blue.
+fn charts_best_as(tab: BrowserTab, voyage: Voyage) -> Bool {
+  color = charted(tab, voyage.tub.position.x, voyage.tub.position.y)
+  color.r > 150 and color.b > 205
+}
+
+test "the pause dialog rewinds a crossing, which becomes the best, and races as it was kept" {
+  set_time_limit(8m)
+  tab = open_game()
+  set_off(tab)
+  wait(14s)
+  tab.key_up("space")
+  tab.click("Pause")
+  tab.click("Rewind 5 seconds")
+  expect not tab.is_visible(role(:dialog)) and figures(tab) == "9.0 s | 100 m | 500 | 0"
+  wait_for_clock(tab, "10.5 s")
+  tab.key_down("space")
+  wait_for_result(tab)
+  tab.key_up("space")
+  expect shown(tab, ".sum > div")
+    == "Across in 31.4 s 1,172 | 425 cups left, 75 spilled 850 | Score 2,022"
+  expect tab.name_of(css(".result .ducks")) == "2 of 3 ducks"
+  expect tab.has_text(css(".result"), "That’s your best yet.")
+
+  tab.reload()
+  ashore = saved_best_at(tab, 1890)
+  expect ashore.stage == :arrived and clock_text(ashore.ticks) == "31.4 s"
+  expect ashore.bath.remaining == 425
+  set_off(tab)
+  tab.resize(800, 800)
+  wait(14s)
+  expect charts_best_as(tab, saved_best_at(tab, 840))
+  tab.press("z")
+  expect shown(tab, "#time") == "9.0 s"
+
+  // The next frame is 15 ticks on, and has the player's tub drawn on top of the best's.
+  wait(250ms)
+  both = saved_best_at(tab, 555).tub.position
+  expect charted(tab, both.x, both.y).b < 130 and not charts_best_as(tab, saved_best_at(tab, 855))
+  wait_for_clock(tab, "28.0 s")
+  expect charts_best_as(tab, saved_best_at(tab, 1680)) and not charts_best_as(tab, ashore)
+  wait_for_clock(tab, "31.5 s")
+  expect charts_best_as(tab, ashore)
+}
+
+test "Z rewinds from the pause dialog too, and so does a key on its button, however long it's held" {
+  set_time_limit(3m)
+  key = each("z", "enter", "space")
+  tab = open_game()
+  set_off(tab)
+  wait(6s)
+  tab.key_up("space")
+  tab.click("Pause")
+  tab.focus("Rewind 5 seconds")
+  tab.key_down(key)
+  tab.key_repeat(key)
+  tab.key_up(key)
+  expect not tab.is_visible(role(:dialog)) and shown(tab, "#time") == "1.0 s"
+  wait_for_clock(tab, "1.5 s")
+  expect shown(tab, "#advice") != "Pulling"
 }

@@ -6,6 +6,7 @@ import widgets/tooltips
 import ./controls
 import ./game
 import ./harbor { HowToPlay }
+import ./rules/attempt { rewind_seconds }
 import ./rules/score { points_per_cup, points_per_second, warm_seconds }
 import ./rules/tour { three_ducks, two_ducks }
 import ./saved
@@ -58,6 +59,11 @@ pub view PauseDialog() {
     </p>
     <p>"“Too late, it’ll spill” means that you’ll lose some water whether you tug or wait."</p>
     <p>
+      "Once in each try you can rewind {rewind_seconds} seconds, with Z or by pausing, and it "
+      "costs no points. It needs more than that on the clock, and it’s too late at the beach. "
+      "On the Grand Tour, you can’t rewind past a spill."
+    </p>
+    <p>
       "You score {points_per_cup} points for each cup you arrive with, and {points_per_second} for "
       "each second to spare before the bath goes cold at {warm_seconds} seconds."
     </p>
@@ -70,6 +76,9 @@ pub view PauseDialog() {
     </p>
     <shortcuts.Sheet commands={controls.commands}/>
     <footer>
+      if game.can_rewind {
+        <button class="rewind" on.click={game.rewind()}>"Rewind {rewind_seconds} seconds"</button>
+      }
       if game.stage != :moored { <button on.click={game.start_over()}>"Start over"</button> }
       <button class="primary" autofocus on.click={game.resume()}>"Back to the bath"</button>
     </footer>

@@ -87,6 +87,18 @@ test "the help explains the Grand Tour" {
   expect tab.has_text(role(:dialog), "8,400 wins two, and 9,400 wins three")
 }
 
+test "the help explains the rewind, and lists Z with the other keys" {
+  set_time_limit(2m)
+  tab = open_game()
+  tab.click("How to play")
+  expect tab.has_text(role(:dialog), "Once in each try you can rewind 5 seconds")
+  expect tab.has_text(role(:dialog), "On the Grand Tour, you can’t rewind past a spill.")
+  expect shown(tab, "dialog dt")
+    == "Pause, or go on | Rewind, once a try | Start over | Sound off or on"
+  expect shown(tab, "dialog dd") == "P | Z | R | M"
+  expect shown(tab, "dialog button") == "Back to the bath"
+}
+
 test "a game that's paused with Escape stays paused while the key is held" {
   set_time_limit(2m)
   tab = open_game()

@@ -46,6 +46,8 @@ pub fn ignore_held_key(event: KeyEvent) {
 }
 
 pub fn key_down_in_dialog(event: KeyEvent) {
+  if event.key == " " and not event.repeat { game.press(:space_bar) }
+
   ignore_held_key(event)
   run_shortcut(event)
 }

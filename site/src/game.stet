@@ -109,18 +109,20 @@ pub fn start_over() {
   if @tour is none { moor_at(@course) } else { moor_on_tour() }
 }
 
-pub fn pause() {
-  @grip = Grip()
-  @is_paused = @stage != :arrived
-}
+// The grip is still followed meanwhile, since a rewind goes by what's being held.
+pub fn pause() { @is_paused = @stage != :arrived }
 
-pub fn resume() { @is_paused = false }
+pub fn resume() {
+  @grip = Grip()
+  @is_paused = false
+}
 
 pub fn rewind() {
   sights = @attempt.rewind() else return
   @pose = sights.pose
   @ghost = sights.ghost
   @splashes = Splashes {}
+  @grip.forget_taps()
   @is_paused = false
   follow_voyages(0.0)
 }

@@ -232,3 +232,81 @@ test "Z rewinds from the pause dialog too, and so does a key on its button, howe
   wait_for_clock(tab, "1.5 s")
   expect shown(tab, "#advice") != "Pulling"
 }
+
+type Hand = space_bar | mouse | finger
+
+fn take_hold(tab: BrowserTab, hand: Hand) {
+  match hand {
+    :space_bar => tab.key_down("space")
+    :mouse => {
+      tab.point_at(css("#bay"), 5.0, 300.0)
+      tab.pointer_down()
+    }
+    :finger => tab.finger_down(css("#bay"), 5.0, 300.0)
+  }
+}
+
+fn let_go(tab: BrowserTab, hand: Hand) {
+  match hand {
+    :space_bar => tab.key_up("space")
+    :mouse => tab.pointer_up()
+    :finger => tab.finger_up()
+  }
+}
+
+fn is_pulling(tab: BrowserTab) -> Bool {
+  wait(500ms)
+  expect not tab.is_visible(role(:dialog))
+  shown(tab, "#advice") == "Pulling"
+}
+
+test "after a pause and a rewind, the line is tight exactly if it's still being held" {
+  set_time_limit(5m)
+  (hand, holds_on) = (each(Hand.all), each(true, false))
+  tab = open_game()
+  tab.resize(800, 480)
+  tab.set_frame_rate(4)
+  take_hold(tab, hand)
+  wait(6s)
+  tab.press("p")
+  wait(500ms)
+  if not holds_on { let_go(tab, hand) }
+
+  expect tab.is_visible("Rewind 5 seconds")
+  tab.press("z")
+  expect is_pulling(tab) == holds_on
+  if holds_on { let_go(tab, hand) }
+
+  expect not is_pulling(tab)
+}
+
+test "Space that's pressed while paused holds the line after a rewind, but not after going on" {
+  set_time_limit(2m)
+  key = each("z", "p")
+  tab = open_game()
+  set_off(tab)
+  wait(6s)
+  tab.key_up("space")
+  tab.click("Pause")
+  tab.key_down("space")
+  tab.press(key)
+  expect is_pulling(tab) == (key == "z")
+  tab.key_up("space")
+  expect not is_pulling(tab)
+}
+
+test "a tap that's over by the time of a rewind is no tug" {
+  set_time_limit(2m)
+  tab = open_game()
+  set_off(tab)
+  wait(250ms)
+  tab.key_up("space")
+  wait(6250ms)
+  tab.press("space")
+  tab.press("z")
+
+  // At 1.5 seconds, a tug would spill.
+  expect shown(tab, "#time, #advice") == "1.5 s | Wait, it’ll spill"
+  wait(1500ms)
+  expect shown(tab, "#spilled") == "0"
+}

@@ -32,6 +32,13 @@ pub fn Grip.release(edit self, holder: Holder) {
   @holders.swap_remove(holder)
 }
 
+// Leaves only what's still being held.
+pub fn Grip.forget_taps(edit self) {
+  claim identical(self, Grip { ..old self, has_unplayed_press: false })
+
+  @has_unplayed_press = false
+}
+
 // A press counts for at least one tick, even if it's over before the next frame.
 pub fn Grip.next_line(edit self) -> Line {
   claim (result == :slack) == (@holders.is_empty() and not old @has_unplayed_press)

@@ -16,20 +16,46 @@ pub type Attempt<Extras> {
   is_on_tour: Bool,
   has_rewound: Bool = false,
   // There's one for each of the latest ticks under way, and the oldest is first.
-  past: Deque<Snapshot<Extras>> = Deque(),
+  past: List<Snapshot<Extras>> = [],
 }
+  claim (@voyage.stage == :moored) == (@voyage.ticks == 0)
+  claim if @has_rewound {
+    @past.is_empty()
+  } else {
+    @voyage.stage == :arrived or @past.size == min(max(@voyage.ticks - 1, 0), rewind_ticks)
+  }
+  claim every i in 0..@past.size {
+    @past[i].voyage.stage == :under_way and @past[i].voyage.ticks == @voyage.ticks - @past.size + i
+  }
+  // The clock never goes back by more than five seconds, and only once.
+  claim every method { @voyage.ticks >= old @voyage.ticks - 300 }
+  claim every method {
+    if @voyage.ticks < old @voyage.ticks { @has_rewound }
+  }
+  claim every method {
+    if old @has_rewound { @has_rewound and @voyage.ticks >= old @voyage.ticks }
+  }
+  // On a tour, the bath never gains a cup.
+  claim every method { @is_on_tour == old @is_on_tour }
+  claim every method {
+    if @is_on_tour { @voyage.bath.remaining <= old @voyage.bath.remaining }
+  }
 
 pub fn Attempt.new(take moored: Voyage, is_on_tour: Bool = false) -> Attempt<Extras> {
   require moored.stage == :moored and moored.ticks == 0
+  claim identical(result.voyage, moored) and result.is_on_tour == is_on_tour
+  claim not result.has_rewound
 
   Attempt { voyage: moored, is_on_tour }
 }
 
 // Plays one tick. A rewind to just before it would return these extras.
 pub fn Attempt.advance(edit self, line: Line, take extras: Extras) -> Events {
+  claim identical(@voyage, old @voyage.advanced(line)) and @has_rewound == old @has_rewound
+
   if @voyage.stage == :under_way and not @has_rewound {
-    if @past.size == rewind_ticks { _ = @past.pop_front() }
-    @past.push_back(Snapshot { voyage: @voyage, recording: @recording, extras })
+    if @past.size == rewind_ticks { _ = @past.remove(0) }
+    @past.push(Snapshot { voyage: @voyage, recording: @recording, extras })
   }
 
   @recording.note(@voyage, line)
@@ -37,6 +63,9 @@ pub fn Attempt.advance(edit self, line: Line, take extras: Extras) -> Events {
 }
 
 pub fn Attempt.can_rewind(self) -> Bool {
+  spec is_in_time = not @has_rewound and @voyage.stage != :arrived and @voyage.ticks > 300
+  claim if @is_on_tour { is_in_time or not result } else { result == is_in_time }
+
   if @has_rewound or @voyage.stage != :under_way or @voyage.ticks <= rewind_ticks { return false }
 
   // A tour's bath never gains a cup, so there a spill can't be undone.
@@ -45,6 +74,13 @@ pub fn Attempt.can_rewind(self) -> Bool {
 
 // Returns the extras of the tick that it went back to, or none if there's no rewind to be had.
 pub fn Attempt.rewind(edit self) -> Extras? {
+  claim (result is not none) == old @can_rewind()
+  claim if result is none {
+    identical(self, old self)
+  } else {
+    @voyage.ticks == old @voyage.ticks - 300 and @voyage.stage == :under_way
+  }
+
   if not @can_rewind() { return none }
 
   Snapshot { voyage, recording, extras } = @past.remove(0)
@@ -53,4 +89,37 @@ pub fn Attempt.rewind(edit self) -> Extras? {
   @has_rewound = true
   @past.clear()
   extras
+}
+
+// A rewind leaves no trace of the five seconds that it undid, so they can change neither the score
+// nor the replay. This plays any five seconds, with their ticks as the extras, and then rewinds.
+pub fn play_and_rewind(edit attempt: Attempt<Int>, lines: [Line]) -> Int? {
+  require attempt.voyage.stage == :under_way and not attempt.has_rewound and lines.size == 300
+  claim if result is some(tick) {
+    tick == 0
+      and identical(attempt.voyage, old attempt.voyage)
+      and identical(attempt.recording, old attempt.recording)
+  }
+
+  // It's refused only at the beach, or if those seconds spilled on a tour.
+  claim if result is none and attempt.voyage.stage != :arrived {
+    attempt.is_on_tour and attempt.voyage.bath.remaining < old attempt.voyage.bath.remaining
+  }
+
+  spec first = Snapshot { voyage: attempt.voyage, recording: attempt.recording, extras: 0 }
+  for tick, line in lines {
+    invariant attempt.voyage.stage == :under_way and not attempt.has_rewound
+    invariant attempt.voyage.ticks == first.voyage.ticks + tick
+    invariant attempt.voyage.bath.remaining <= first.voyage.bath.remaining
+    invariant if tick == 0 {
+      identical(attempt, old attempt)
+    } else {
+      identical(attempt.past[attempt.past.size - tick], first)
+    }
+
+    _ = attempt.advance(line, tick)
+    if attempt.voyage.stage == :arrived { break }
+  }
+
+  attempt.rewind()
 }

@@ -119,7 +119,9 @@ test "wherever Z is pressed, a try is just what the lines that were kept would m
   spells: [(u8, Bool); 12],
 ) {
   moored = Voyage(course.bay(), cups: cups)
-  var attempt: Attempt<Int> = Attempt(moored, is_on_tour: is_on_tour), kept = List<Line>(), rewinds = 0
+  var attempt: Attempt<Int> = Attempt(moored, is_on_tour: is_on_tour)
+  var kept = List<Line>()
+  var rewinds = 0
   for i, (ticks, presses_z) in spells {
     line: Line = if i % 2 == 0 { :slack } else { :taut }
     play(edit attempt, line, ticks)

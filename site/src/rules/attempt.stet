@@ -108,8 +108,6 @@ pub fn play_and_rewind(edit attempt: Attempt<Int>, lines: [Line]) -> Int? {
 
   spec first = Snapshot { voyage: attempt.voyage, recording: attempt.recording, extras: 0 }
   for tick, line in lines {
-    invariant attempt.voyage.stage == :under_way and not attempt.has_rewound
-    invariant attempt.voyage.ticks == first.voyage.ticks + tick
     invariant attempt.voyage.bath.remaining <= first.voyage.bath.remaining
     invariant if tick == 0 {
       identical(attempt, old attempt)

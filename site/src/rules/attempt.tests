@@ -1,6 +1,5 @@
 import ./bath { Cups }
 import ./courses { Course }
-import ./replay { Replay }
 import ./sailing { held_through }
 import ./score { clock_text }
 import ./tour { Tour }

@@ -116,3 +116,21 @@ test "no stream, drop or label lingers from the seconds that a rewind undid" {
   expect streams(tab) == (false, false) and not shows_label(tab)
   expect not has_color_near(tab, drop_color, 585, 520)
 }
+
+test "after a rewind, the kite is drawn where it was, and the tub points as it did" {
+  set_time_limit(2m)
+  tab = open_game()
+  wait(1100ms)
+  tab.key_down("space")
+  wait(1200ms)
+
+  // These are on the kite, the bather's back and one of the tub's feet.
+  points = [(452.0, 190.0), (635.0, 578.0), (689.0, 650.0)]
+  before = points.map(((x, y)) => tab.color_at(css("#bay"), x, y))
+  wait(4900ms)
+  for i, (x, y) in points { expect tab.color_at(css("#bay"), x, y) != before[i] }
+
+  tab.press("z")
+  wait(100ms)
+  expect points.map(((x, y)) => tab.color_at(css("#bay"), x, y)) == before
+}

@@ -1,7 +1,7 @@
 import test_tabs { BrowserTab, TestColor, css, role, wait }
 import ./helpers {
-  charted, choose_tour, hold_space, is_wet, open_game, open_tour, save_best, save_best_tour, save_tour,
-  shown,
+  charted, choose_tour, hold_space, is_wet, open_game, open_tour, save_best, save_best_tour,
+  save_tour, shown,
 }
 
 with test_tabs

@@ -1,18 +1,18 @@
 // Fingers can't zoom the page. A test's zoom ends with its last finger, so these keep them down.
-import test_tabs { BrowserTab, css, role, wait }
+import test_tabs { BoundingBox, BrowserTab, css, role, wait }
 import ./helpers { cross_without_steering, hold_space, open_tour, shown }
 
 with test_tabs
 
-// Puts two fingers on either side of a point in the window, and spreads them.
+// Puts two fingers on either side of a point in the window, and slides them to its edges.
 fn spread_fingers(tab: BrowserTab, x: F64, y: F64) {
   front = if tab.is_visible(css("dialog")) { css("dialog") } else { css("main") }
-  box = tab.bounding_box(front)
+  (box, width) = (tab.bounding_box(front), tab.bounding_box(css("#bay")).width)
   (across, down) = (x - box.x, y - box.y)
   tab.finger_down(front, across - 20.0, down)
   tab.finger_down(front, across + 20.0, down, finger: 2)
-  tab.finger_move(front, across - 120.0, down)
-  tab.finger_move(front, across + 120.0, down, finger: 2)
+  tab.finger_move(front, 2.0 - box.x, down)
+  tab.finger_move(front, width - 2.0 - box.x, down, finger: 2)
 }
 
 fn expect_game_in_view(tab: BrowserTab) {
@@ -50,4 +50,34 @@ test "after fingers are spread on a leg's result, the next leg has the whole gam
   hold_space(tab, 500ms)
   expect tab.is_visible("Leg 2 of 5")
   expect_game_in_view(tab)
+}
+
+type Screen = moored | help | new_tour | under_way | paused | result
+
+fn open_screen(screen: Screen) -> BrowserTab {
+  tab = open_tour(if screen == :result { 4 } else { 1 }, has_touch_screen: true)
+  if screen is :under_way | :paused { hold_space(tab, 200ms) }
+
+  match screen {
+    :moored | :under_way => {}
+    :help | :paused => tab.press("p")
+    :new_tour => tab.click("New tour")
+    :result => cross_without_steering(tab)
+  }
+
+  tab
+}
+
+test "on every screen, spreading two fingers anywhere leaves the bay just filling the window" {
+  set_time_limit(5m)
+  tab = open_screen(each(Screen.all))
+  tab.resize(480, 480)
+  for x in [60.0, 240.0, 420.0] {
+    for y in [8.0, 40.0, 140.0, 240.0, 340.0, 440.0] {
+      spread_fingers(tab, x, y)
+      expect tab.bounding_box(css("#bay"))
+        == BoundingBox { x: 0.0, y: 0.0, width: 480.0, height: 480.0 }
+      tab.cancel_touch()
+    }
+  }
 }

@@ -13,6 +13,11 @@
   --font-heading: "Cooper Black", "Bookman Old Style", Georgia, serif;
 }
 
+/* A finger on the bay is a tug, so nobody could pinch their way back from a zoom. Fingers only
+   scroll the dialogs. index.html fixes the scale too, since a phone keeps a zoom through a reload. */
+html { touch-action: none }
+dialog { touch-action: pan-y }
+
 main {
   position: fixed;
   inset: 0;

@@ -81,3 +81,13 @@ test "on every screen, spreading two fingers anywhere leaves the bay just fillin
     }
   }
 }
+
+test "one finger still scrolls the help" {
+  set_time_limit(2m)
+  tab = open_screen(:help)
+  heading = tab.bounding_box(css("dialog h2"))
+  tab.finger_down(css("dialog"), 150.0, 400.0)
+  tab.finger_move(css("dialog"), 150.0, 200.0)
+  tab.finger_up()
+  expect tab.bounding_box(css("dialog h2")).y < heading.y - 100.0
+}

@@ -1,6 +1,6 @@
 // Pressing buttons with one finger while another is down.
 import test_tabs { BrowserTab, becomes_true, css, role, wait }
-import ./helpers { open_game, shown }
+import ./helpers { cross_without_steering, hold_space, open_game, open_tour, shown }
 
 with test_tabs
 
@@ -64,4 +64,80 @@ test "a second finger mutes, unmutes and starts over, and a lone finger mutes on
   touch_middle(tab, css("#bay"), 1)
   wait(1s)
   expect figures(tab) == "1.0 s | 137 m | 500 | Pulling"
+}
+
+type Screen = moored | under_way | paused
+type OtherFinger = absent | held | lifted_first | landed_later
+
+// Starts afresh on this screen, and returns its buttons.
+fn go_to(tab: BrowserTab, screen: Screen) -> List<Text> {
+  tab.store(:local, "bathtub-muted", none)
+  tab.press("r")
+  if screen != :moored { hold_space(tab, 5500ms) }
+  if screen == :paused { tab.press("p") }
+
+  buttons = if screen == :paused { "dialog button" } else { ".toolbar button" }
+  List.filled_by(tab.count(css(buttons)), i => css("{buttons}:nth-of-type({i + 1})"))
+}
+
+// Presses a button as the other finger comes and goes, and returns what shows a moment later.
+fn outcome(tab: BrowserTab, other: OtherFinger, press: fn(), lift: fn()) -> Text {
+  place = if tab.is_visible(css("dialog")) { css("dialog h2") } else { css("#bay") }
+  if other is :held | :lifted_first { touch_middle(tab, place, 1) }
+
+  press()
+  if other == :landed_later { touch_middle(tab, place, 1) }
+  if other == :lifted_first { tab.finger_up() }
+
+  lift()
+  wait(500ms)
+  screen = tab.screen()
+  if other is :held | :landed_later { tab.finger_up() }
+
+  screen
+}
+
+test "a tap on any button does just what a click does, whatever another finger is doing" {
+  set_time_limit(4m)
+  (screen, other) = (each(Screen.all), each(OtherFinger.all))
+  tab = open_game(has_touch_screen: true)
+  tab.resize(320, 480)
+  tab.set_frame_rate(4)
+  for button in go_to(tab, screen) {
+    clicked = outcome(tab, other, () => {}, () => tab.click(button))
+    _ = go_to(tab, screen)
+    tapped = outcome(tab, other, () => touch_middle(tab, button, 2), () => tab.finger_up(finger: 2))
+    expect tapped == clicked
+    _ = go_to(tab, screen)
+  }
+}
+
+test "a second finger that slides off a button, or is interrupted, presses nothing" {
+  set_time_limit(2m)
+  tab = set_off_holding("#bay")
+  wait(500ms)
+  touch_middle(tab, "Start over", 2)
+  tab.finger_move("Pause", 20.0, 20.0, finger: 2)
+  tab.finger_up(finger: 2)
+  touch_middle(tab, "Pause", 2)
+  tab.cancel_touch()
+  wait(500ms)
+  expect shown(tab, "#time") == "1.0 s"
+}
+
+test "a second finger presses a result's button while the first is still down" {
+  set_time_limit(4m)
+  (legs, label, title) = each(
+    (none, "Run another bath", "Morning Dip"),
+    (none, "Next crossing", "Loofah Narrows"),
+    (some(1), "Next leg", "Grand Tour"),
+    (some(4), "Another tour", "Grand Tour"),
+  )
+  tab = if legs is some(sailed) { open_tour(sailed) } else { open_game() }
+  tab.resize(360, 640)
+  touch_middle(tab, css("#bay"), 1)
+  cross_without_steering(tab)
+  second_tap(tab, label)
+  wait(500ms)
+  expect shown(tab, ".courses h2") == title
 }

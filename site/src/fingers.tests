@@ -1,6 +1,6 @@
 // Pressing buttons with one finger while another is down.
 import test_tabs { BrowserTab, becomes_true, css, role, wait }
-import ./helpers { cross_without_steering, hold_space, open_game, open_tour, shown }
+import ./helpers { cross_without_steering, hold_space, open_game, open_tour, shown, wait_for_clock }
 
 with test_tabs
 
@@ -36,9 +36,7 @@ test "a second finger pauses and rewinds, and the first holds on to the beach wi
   expect figures(tab) == "6.5 s | 111 m | 500 | Pulling"
   second_tap(tab, "Rewind 5 seconds")
   expect figures(tab) == "1.5 s | 136 m | 500 | Pulling"
-
-  // The first frame after a pause plays no tick.
-  wait(2250ms)
+  wait_for_clock(tab, "3.5 s")
   expect figures(tab) == "3.5 s | 126 m | 500 | Pulling"
   expect becomes_true(90s, () => tab.is_visible(css(".result")))
   expect shown(tab, ".sum > div")

@@ -23,6 +23,17 @@ pub fn hold_space(tab: BrowserTab, time: Duration) {
   tab.key_up("space")
 }
 
+// This looks at every frame, which `becomes_true` doesn't.
+pub fn wait_for_clock(tab: BrowserTab, time: Str) {
+  for _ in 0..100 {
+    if shown(tab, "#time") == time { break }
+
+    wait(250ms)
+  }
+
+  expect shown(tab, "#time") == time
+}
+
 // Holds the line from the start until the result shows. A small window is quicker to paint.
 pub fn cross_without_steering(tab: BrowserTab) {
   tab.resize(360, 640)

@@ -2,6 +2,7 @@
 import fields { Fields }
 import extra/data_table
 import widgets/dialog
+import ./button { Button }
 import ./controls
 import ./ducks { Ducks, next_goal, next_tour_goal }
 import ./game
@@ -28,8 +29,8 @@ pub view ResultDialog(score: Score) {
     </dl>
     <Best points={saved.logbook.best(game.course)?.score.points()} goal={next_goal(game.course)}/>
     <footer>
-      <button on.click={game.start_over()}>"Run another bath"</button>
-      <button class="primary" on.click={moor_at_next_crossing()}>"Next crossing"</button>
+      <Button on.press={game.start_over()}>"Run another bath"</Button>
+      <Button class="primary" on.press={moor_at_next_crossing()}>"Next crossing"</Button>
     </footer>
   </Result>
 }
@@ -48,7 +49,7 @@ pub view LegDialog(tour: Tour, score: Score) {
       <Row label={leg_title(game.course)} points={score.points()}/>
       <Row label="Total so far" points={tour.total()}/>
     </dl>
-    <footer><button class="primary" on.click={game.moor_on_tour()}>"Next leg"</button></footer>
+    <footer><Button class="primary" on.press={game.moor_on_tour()}>"Next leg"</Button></footer>
   </Result>
 }
 
@@ -79,7 +80,7 @@ pub view TourDialog(tour: Tour) {
     <data_table.Table table={@legs} label="The legs" cards={false} class="legs"/>
     <dl class="sum"><Row label="Total" points={tour.total()}/></dl>
     <Best points={saved.best_tour.tour?.total()} goal={next_tour_goal()}/>
-    <footer><button class="primary" on.click={game.moor_on_tour()}>"Another tour"</button></footer>
+    <footer><Button class="primary" on.press={game.moor_on_tour()}>"Another tour"</Button></footer>
   </Result>
 }
 

@@ -3,6 +3,7 @@ import json
 import test_tabs { BrowserTab, becomes_true, css, role, wait }
 import ./helpers {
   charted, hold_space, open_game, open_tour, save_best_tour, save_tour, shown, standing,
+  wait_for_clock,
 }
 import ./rules/courses { Course }
 import ./rules/logbook { Logbook }
@@ -21,17 +22,6 @@ fn set_off(tab: BrowserTab) {
 }
 
 fn figures(tab: BrowserTab) -> Text { shown(tab, ".figures dd") }
-
-// This looks at every frame, which `becomes_true` doesn't.
-fn wait_for_clock(tab: BrowserTab, time: Str) {
-  for _ in 0..100 {
-    if shown(tab, "#time") == time { break }
-
-    wait(250ms)
-  }
-
-  expect shown(tab, "#time") == time
-}
 
 fn wait_for_result(tab: BrowserTab) {
   expect becomes_true(90s, () => tab.is_visible(css(".result")))

@@ -3,6 +3,7 @@ import icons { Icon }
 import widgets/dialog
 import widgets/shortcuts
 import widgets/tooltips
+import ./button { Button }
 import ./controls
 import ./game
 import ./harbor { HowToPlay }
@@ -16,19 +17,19 @@ pub view Toolbar() {
     <ToolButton
       label={if saved.is_muted { "Unmute" } else { "Mute" }}
       keys="M"
-      on.click={saved.toggle_sound()}
+      on.press={saved.toggle_sound()}
     >
       <Icon name={if saved.is_muted { icons.volume_x } else { icons.volume_2 }}/>
     </ToolButton>
     if game.stage == :moored {
-      <ToolButton label="How to play" keys="P" on.click={game.pause()}>
+      <ToolButton label="How to play" keys="P" on.press={game.pause()}>
         <Icon name={icons.circle_question_mark}/>
       </ToolButton>
     } else {
-      <ToolButton label="Start over" keys="R" on.click={game.start_over()}>
+      <ToolButton label="Start over" keys="R" on.press={game.start_over()}>
         <Icon name={icons.rotate_ccw}/>
       </ToolButton>
-      <ToolButton label="Pause" keys="P" on.click={game.pause()}>
+      <ToolButton label="Pause" keys="P" on.press={game.pause()}>
         <Icon name={icons.pause}/>
       </ToolButton>
     }
@@ -36,10 +37,16 @@ pub view Toolbar() {
   <tooltips.Tooltips/>
 }
 
-view ToolButton(label: Str, keys: Str, children: view(), ...button) {
-  <button ... class="ghost icon" aria-label={label} data-tip={label} data-tip-keys={keys}>
+view ToolButton(label: Str, keys: Str, on.press, children: view()) {
+  <Button
+    on.press={on.press()}
+    class="ghost icon"
+    aria-label={label}
+    data-tip={label}
+    data-tip-keys={keys}
+  >
     children()
-  </button>
+  </Button>
 }
 
 pub view PauseDialog() {
@@ -77,10 +84,10 @@ pub view PauseDialog() {
     <shortcuts.Sheet commands={controls.commands}/>
     <footer>
       if game.can_rewind {
-        <button class="rewind" on.click={game.rewind()}>"Rewind {rewind_seconds} seconds"</button>
+        <Button class="rewind" on.press={game.rewind()}>"Rewind {rewind_seconds} seconds"</Button>
       }
-      if game.stage != :moored { <button on.click={game.start_over()}>"Start over"</button> }
-      <button class="primary" autofocus on.click={game.resume()}>"Back to the bath"</button>
+      if game.stage != :moored { <Button on.press={game.start_over()}>"Start over"</Button> }
+      <Button class="primary" autofocus on.press={game.resume()}>"Back to the bath"</Button>
     </footer>
   </dialog.Dialog>
 }

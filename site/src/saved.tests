@@ -1,7 +1,7 @@
 import json
-import test_tabs { css }
-import ./helpers { cross_without_steering, hold_space, open_game, save_best, shown }
-import ./rules/replay { Replay }
+import test_tabs { BrowserTab, css, wait }
+import ./helpers { charted, cross_without_steering, hold_space, open_game, save_best, shown }
+import ./rules/replay { Recording, Replay }
 
 with test_tabs
 
@@ -48,6 +48,63 @@ test "a logbook with more cups than a bath holds is ignored" {
   save_best(tab, 501)
   tab.reload()
   expect shown(tab, ".best") == "Reach the far beach to win a duck."
+}
+
+// What the page saved for holding to the beach on Morning Dip, and then on Loofah Narrows.
+const two_bests = `{"entries":{"morning":{"score":{"ticks":2802,"cups":433},`
+  + `"recording":{"kite_ticks":0,"changes":[0],"cups":500}},`
+  + `"narrows":{"score":{"ticks":2476,"cups":366},`
+  + `"recording":{"kite_ticks":0,"changes":[0],"cups":500}}}}`
+
+// Changes the first `sound` in those bests to `damaged`, and reloads.
+fn open_damaged(sound: Str, damaged: Str) -> BrowserTab {
+  (before, some(after)) = two_bests.cut_text(sound) else panic("there's nothing to damage")
+  tab = open_game()
+  tab.store(:local, "bathtub-logbook", "{before}{damaged}{after}")
+  tab.reload()
+  tab.set_frame_rate(4)
+  tab
+}
+
+// What the first screen says of a course's best, and how many ducks it has.
+fn best_of(tab: BrowserTab, course: Course) -> (Text, Int) {
+  choice = "[role=tab]:nth-child({Int(course) + 1})"
+  tab.click(css(choice))
+  (shown(tab, ".best"), tab.count(css("{choice} .won")))
+}
+
+test "a damaged best is ignored, and another course keeps its best and its duck" {
+  set_time_limit(2m)
+  (sound, damaged) = each(
+    (`"cups":433`, `"cups":501`),
+    (`"ticks":2802`, `"ticks":"soon"`),
+    (`"changes":[0],`, ""),
+    (`,"recording":{"kite_ticks":0,"changes":[0],"cups":500}`, ""),
+  )
+  tab = open_damaged(sound, damaged)
+  expect best_of(tab, :morning) == ("Reach the far beach to win a duck.", 0)
+  expect best_of(tab, :narrows) == ("Best 1,708. Score 1,800 for a second duck.", 1)
+}
+
+test "beside a damaged best, another outlasts the next save, and its tub still races" {
+  set_time_limit(4m)
+  tab = open_damaged(`"cups":433`, `"cups":501`)
+  tab.press("r")
+  cross_without_steering(tab)
+  tab.reload()
+  expect best_of(tab, :morning) == ("Best 1,732. Score 1,900 for a second duck.", 1)
+  expect best_of(tab, :narrows) == ("Best 1,708. Score 1,800 for a second duck.", 1)
+
+  var replay = Replay(Course.narrows.bay(), Recording { changes: [0] })
+  for _ in 0..1200 { replay.advance() }
+
+  // The best's tub is a pale spot. This course is 175 meters long, where `charted` takes 140.
+  tab.set_frame_rate(4)
+  tab.press("space")
+  wait(20s)
+  place = replay.voyage.tub.position
+  spot = charted(tab, place.x, place.y * 140.0 / 175.0)
+  expect spot.r > 150 and spot.b > 205
 }
 
 test "muting outlasts a reload" {

@@ -1,10 +1,10 @@
 // What the browser keeps between visits.
 import storage
 import ./rules/courses { Course }
-import ./rules/logbook { Entry, Logbook }
+import ./rules/logbook { Entry, Logbook, read_logbook }
 import ./rules/tour { BestTour, Tour, read_best, read_unfinished }
 
-live logbook_slot = storage.slot("bathtub-logbook", Logbook())
+live logbook_slot = storage.slot("bathtub-logbook", Logbook(), from_text: read_logbook)
 pub live logbook = @logbook_slot.value
 
 // Returns whether it's a new best.

@@ -36,3 +36,5 @@ pub fn Logbook.add(edit self, course: Course, entry: Entry) -> Bool {
   @entries[course.name] = entry
   true
 }
+
+pub fn read_logbook(text: Str) -> Logbook? { json.try_decode<Logbook>(text) }

@@ -33,3 +33,73 @@ fn saved_with(name: Text, points: Int) -> Logbook {
   text = `{"entries": {"NAME": {"score": {"ticks": 1800, "cups": CUPS}, "recording": {}}}}`
   json.decode<Logbook>(text.replace("NAME", name).replace("CUPS", "{(points - 1200) / 2}"))
 }
+
+// Every course has a different best.
+fn full_logbook() -> Logbook {
+  var logbook = Logbook()
+  for i, course in Course.all {
+    recording = Recording { kite_ticks: u16(i), changes: [0, 60 + i] }
+    expect logbook.add(course, Entry { score: Score { ticks: 1800 + i, cups: 400 + i }, recording })
+  }
+
+  logbook
+}
+
+// Only this course may have lost its best, both now and after it's been sailed and saved again.
+fn expect_others_kept(text: Str, damaged: Course) {
+  var logbook = read_logbook(text) else panic("every best was lost")
+  _ = logbook.add(damaged, full_logbook().best(damaged) else panic("the course has no best"))
+  saved_again = read_logbook(json.encode(logbook))
+  for course in Course.all.filter(course => course != damaged) {
+    expect logbook.best(course) == full_logbook().best(course)
+    expect saved_again?.best(course) == full_logbook().best(course)
+  }
+}
+
+test "whatever replaces any part of one saved best, or if it's missing, the others are kept" (
+  course: Course,
+  damage: json.Sample?,
+) {
+  for part in [
+    "", "score", "score ticks", "score cups", "recording", "recording kite_ticks",
+    "recording changes", "recording cups",
+  ] {
+    var saved = json.parse(json.encode(full_logbook())).tree()
+    place = "entries {course.name} {part}"
+    path = place.trim().split(' ').list()
+    if damage is some(value) {
+      expect saved.put_at(path, value.tree())
+    } else {
+      expect saved.remove_at(path) is not none
+    }
+
+    expect_others_kept(saved.json(), course)
+  }
+}
+
+test "the others are kept beside a best that a strict reader of JSON would refuse" {
+  damage = each(
+    `{"score":1,"score":2}`,
+    `"\ud800"`,
+    `1e999`,
+    `null,"morning":null`,
+    "[".repeat(20_000) + "]".repeat(20_000),
+  )
+  logbook = full_logbook()
+  sound = json.encode(logbook.entries["morning"])
+  text = json.encode(logbook).replace(sound, damage)
+  expect_others_kept(text, :morning)
+  expect read_logbook(text)?.best(:morning) is none
+}
+
+test "a sound logbook is read whole, with a best from before the tour that has no cups at the start" {
+  text = json.encode(full_logbook())
+  expect text.contains(`,"cups":500`)
+  expect read_logbook(each(text, text.replace(`,"cups":500`, ""))) == full_logbook()
+}
+
+test "what can't be made out course by course is ignored" {
+  text = json.encode(full_logbook())
+  expect read_logbook(each("", "null", "[]", `{"entries":7}`, text.first_bytes(text.size - 2)))
+    is none
+}

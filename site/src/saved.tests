@@ -42,7 +42,7 @@ test "what's saved replays to the same score, even after an abandoned try" {
   expect replay.voyage.stage == :arrived and replay.voyage.score() == best.score
 }
 
-test "a logbook with more cups than a bath holds is ignored" {
+test "a best with more cups than a bath holds is ignored" {
   set_time_limit(2m)
   tab = open_game()
   save_best(tab, 501)

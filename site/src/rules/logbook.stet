@@ -37,4 +37,23 @@ pub fn Logbook.add(edit self, course: Course, entry: Entry) -> Bool {
   true
 }
 
-pub fn read_logbook(text: Str) -> Logbook? { json.try_decode<Logbook>(text) }
+// A damaged best is left out, and never costs another course its own.
+pub fn read_logbook(text: Str) -> Logbook? {
+  var logbook = json.try_decode<Logbook>(text) else try read_course_by_course(text)
+
+  // Missing tugs decode as none, and no crossing starts without one.
+  logbook.entries.retain((_, entry) => not entry.recording.changes.is_empty())
+  logbook
+}
+
+// The whole text is only held to JSON's syntax, since any other fault may lie within one best.
+fn read_course_by_course(text: Str) -> Logbook? {
+  options = json.Options { allow_duplicates: true, keep_deeper_raw: true }
+  saved = json.parse_with(text, options) catch _ { return none }
+  var logbook = Logbook()
+  for course in try saved.at("entries").as_object() {
+    logbook.entries[course.name] = json.try_decode<Entry>(course.value.json()) else continue
+  }
+
+  logbook
+}

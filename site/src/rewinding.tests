@@ -285,6 +285,33 @@ test "Space that's pressed while paused holds the line after a rewind, but not a
   expect not is_pulling(tab)
 }
 
+// Holds Space for 6.5 seconds, lets go and pauses.
+fn open_paused() -> BrowserTab {
+  tab = open_game()
+  set_off(tab)
+  wait(6500ms)
+  tab.key_up("space")
+  tab.resize(800, 480)
+  tab.press("p")
+  tab
+}
+
+test "a mouse that's pressed beside the pause dialog holds the line after Z, but not one on its text" {
+  set_time_limit(2m)
+  is_beside = each(true, false)
+  tab = open_paused()
+  if is_beside { tab.point_at(css("dialog"), -100.0, 200.0) } else { tab.hover(css("dialog h2")) }
+
+  tab.pointer_down()
+  tab.press("z")
+  wait_for_clock(tab, "3.5 s")
+  expect figures(tab)
+    == if is_beside { "3.5 s | 126 m | 500 | 0" } else { "3.5 s | 134 m | 500 | 0" }
+  expect is_pulling(tab) == is_beside
+  tab.pointer_up()
+  expect not is_pulling(tab)
+}
+
 test "a tap that's over by the time of a rewind is no tug" {
   set_time_limit(2m)
   tab = open_game()

@@ -17,6 +17,13 @@ pub fn open_game(has_touch_screen: Bool = false) -> BrowserTab {
 
 pub fn shown(tab: BrowserTab, selector: Str) -> Text { tab.texts(css(selector)).join(" | ") }
 
+// A point in the window, as a target and a place in it. Only an open dialog can be aimed at.
+pub fn place_in_window(tab: BrowserTab, x: F64, y: F64) -> (Text, F64, F64) {
+  front = if tab.is_visible(css("dialog")) { css("dialog") } else { css("main") }
+  box = tab.bounding_box(front)
+  (front, x - box.x, y - box.y)
+}
+
 pub fn hold_space(tab: BrowserTab, time: Duration) {
   tab.key_down("space")
   wait(time)

@@ -2,8 +2,8 @@
 import json
 import test_tabs { BrowserTab, becomes_true, css, role, wait }
 import ./helpers {
-  charted, hold_space, open_game, open_tour, save_best_tour, save_tour, shown, standing,
-  wait_for_clock,
+  charted, hold_space, open_game, open_tour, place_in_window, save_best_tour, save_tour, shown,
+  standing, wait_for_clock,
 }
 import ./rules/courses { Course }
 import ./rules/logbook { Logbook }
@@ -226,13 +226,27 @@ test "Z rewinds from the pause dialog too, and so does a key on its button, howe
 type Hand = space_bar | mouse | finger
 
 fn take_hold(tab: BrowserTab, hand: Hand) {
+  (front, x, y) = place_in_window(tab, 5.0, 300.0)
+  press_at(tab, hand, front, x, y)
+}
+
+fn press_at(tab: BrowserTab, hand: Hand, target: Str, x: F64, y: F64) {
   match hand {
     :space_bar => tab.key_down("space")
     :mouse => {
-      tab.point_at(css("#bay"), 5.0, 300.0)
+      tab.point_at(target, x, y)
       tab.pointer_down()
     }
-    :finger => tab.finger_down(css("#bay"), 5.0, 300.0)
+    :finger => tab.finger_down(target, x, y)
+  }
+}
+
+fn slide(tab: BrowserTab, hand: Hand, to_x: F64, to_y: F64) {
+  (front, x, y) = place_in_window(tab, to_x, to_y)
+  match hand {
+    :space_bar => tab.key_repeat("space")
+    :mouse => tab.point_at(front, x, y)
+    :finger => tab.finger_move(front, x, y)
   }
 }
 
@@ -309,6 +323,65 @@ test "a mouse that's pressed beside the pause dialog holds the line after Z, but
     == if is_beside { "3.5 s | 126 m | 500 | 0" } else { "3.5 s | 134 m | 500 | 0" }
   expect is_pulling(tab) == is_beside
   tab.pointer_up()
+  expect not is_pulling(tab)
+}
+
+test "whatever takes hold, before a pause or in it, holds after a rewind until it lets go anywhere" {
+  set_time_limit(3m)
+  (hand, is_before, slides_in_pause) = (each(Hand.all), each(true, false), each(true, false))
+  tab = open_game()
+  set_off(tab)
+  wait(6s)
+  tab.key_up("space")
+  tab.resize(800, 480)
+  if is_before { take_hold(tab, hand) }
+
+  tab.press("p")
+  if not is_before { take_hold(tab, hand) }
+  if slides_in_pause { slide(tab, hand, 10.0, 150.0) }
+
+  tab.press("z")
+  slide(tab, hand, 10.0, 400.0)
+  expect is_pulling(tab)
+
+  // This is on Pause, which mustn't take it for a press.
+  slide(tab, hand, 770.0, 30.0)
+  expect is_pulling(tab)
+  let_go(tab, hand)
+  expect not is_pulling(tab)
+}
+
+test "a press anywhere on the pause dialog itself holds nothing" {
+  set_time_limit(2m)
+  (hand, (x, y)) = (each(Hand.mouse, Hand.finger), each((4.0, 200.0), (200.0, 4.0), (200.0, 150.0)))
+  tab = open_paused()
+  press_at(tab, hand, css("dialog"), x, y)
+  tab.press("z")
+  expect not is_pulling(tab)
+}
+
+test "a press beside the pause dialog is no tug if it's a whole click, or if P ends the pause" {
+  set_time_limit(2m)
+  (hand, is_whole) = (each(Hand.mouse, Hand.finger), each(true, false))
+  tab = open_paused()
+  take_hold(tab, hand)
+  expect tab.is_visible(role(:dialog))
+  if is_whole { let_go(tab, hand) } else { tab.press("p") }
+
+  expect not is_pulling(tab)
+  wait_for_clock(tab, "8.5 s")
+  expect shown(tab, "#spilled") == "0"
+}
+
+test "a finger beside the pause dialog holds while another rewinds, until it's interrupted" {
+  set_time_limit(2m)
+  tab = open_paused()
+  take_hold(tab, :finger)
+  tab.finger_down("Rewind 5 seconds", 50.0, 20.0, finger: 2)
+  tab.finger_up(finger: 2)
+  wait_for_clock(tab, "3.5 s")
+  expect figures(tab) == "3.5 s | 126 m | 500 | 0"
+  tab.cancel_touch()
   expect not is_pulling(tab)
 }
 

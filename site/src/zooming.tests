@@ -1,18 +1,17 @@
 // Fingers can't zoom the page. A test's zoom ends with its last finger, so these keep them down.
 import test_tabs { BoundingBox, BrowserTab, css, role, wait }
-import ./helpers { cross_without_steering, hold_space, open_tour, shown }
+import ./helpers { cross_without_steering, hold_space, open_tour, place_in_window, shown }
 
 with test_tabs
 
 // Puts two fingers on either side of a point in the window, and slides them to its edges.
 fn spread_fingers(tab: BrowserTab, x: F64, y: F64) {
-  front = if tab.is_visible(css("dialog")) { css("dialog") } else { css("main") }
-  (box, width) = (tab.bounding_box(front), tab.bounding_box(css("#bay")).width)
-  (across, down) = (x - box.x, y - box.y)
-  tab.finger_down(front, across - 20.0, down)
-  tab.finger_down(front, across + 20.0, down, finger: 2)
-  tab.finger_move(front, 2.0 - box.x, down)
-  tab.finger_move(front, width - 2.0 - box.x, down, finger: 2)
+  (front, left, down) = place_in_window(tab, 0.0, y)
+  width = tab.bounding_box(css("#bay")).width
+  tab.finger_down(front, left + x - 20.0, down)
+  tab.finger_down(front, left + x + 20.0, down, finger: 2)
+  tab.finger_move(front, left + 2.0, down)
+  tab.finger_move(front, left + width - 2.0, down, finger: 2)
 }
 
 fn expect_game_in_view(tab: BrowserTab) {

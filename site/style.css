@@ -180,6 +180,13 @@ dialog::backdrop { background: #0b2a4422; backdrop-filter: none }
 dialog h2 { font-size: 1.7rem; font-weight: 800 }
 dialog p { color: inherit }
 
+/* A finger beside the pause dialog holds the line, and would lose it if it began a scroll. It goes by
+   the dialog's own touch-action, so the help fills the dialog and does the scrolling. */
+.pause { display: flex; flex-direction: column; padding: 0; overflow: hidden; touch-action: none }
+.help { padding: 24px; overflow: auto; overscroll-behavior: contain; touch-action: pan-y }
+.help > :is(h2, p) { margin-bottom: 16px }
+.help footer { flex-wrap: wrap; margin-top: 24px }
+
 /* The buttons stay in view, so giving one the focus doesn't scroll a long dialog to its end. */
 dialog footer {
   position: sticky;

@@ -12,6 +12,7 @@ view Page() {
     class.moored={game.stage == :moored}
     on.keydown={controls.key_down(event)}
     on.keyup={controls.key_up(event)}
+    on.mount={controls.listen_for_releases()}
   >
     <TugArea class="bay"><Painting subject={:bay}/></TugArea>
     if game.stage == :moored {

@@ -256,6 +256,7 @@ test "on any screen the pause dialog has its heading and all three buttons in vi
     expect_dialog_in_view(tab, height)
     (frame, buttons) = (tab.bounding_box(css("dialog")), tab.bounding_boxes(css("dialog button")))
     expect buttons.size == 3 and buttons.all(button => is_inside(button, frame))
+    expect buttons[0].y + buttons[0].height <= buttons[1].y
     expect_panels_to_fit(buttons + [tab.bounding_box(css("dialog h2"))], width, height)
     expect not tab.overflows_horizontally(css("dialog, dialog button"))
   })

@@ -1,4 +1,5 @@
 // What the keyboard and the pointer do.
+import browser
 import widgets/shortcuts { Command }
 import ./game
 import ./saved
@@ -64,9 +65,15 @@ fn pointer_down(event: PointerEvent) {
   if not event.touch { sound.wake() }
 }
 
-fn pointer_up(event: PointerEvent) {
-  game.release(:pointer(event.id))
-  sound.wake()
+// The dialog's own element stands for the sea around it, since all of its box is filled.
+pub fn pointer_down_in_pause(event: PointerEvent) {
+  if event.target_is_self { pointer_down(event) }
+}
+
+// What a pointer pressed may be gone when it lets go, as the pause dialog is after a rewind.
+pub fn listen_for_releases() {
+  window.on_pointerup(event => game.release(:pointer(event.pointer_id)), capture: true)
+  window.on_pointercancel(event => game.release(:pointer(event.pointer_id)), capture: true)
 }
 
 // Pressing anywhere in this holds the line.
@@ -76,8 +83,7 @@ pub view TugArea(children: view(), ...div) {
     on.pointerdown={pointer_down(event)}
     // Having this handler makes the area follow a pointer that's dragged out of it.
     on.pointermove={}
-    on.pointerup={pointer_up(event)}
-    on.pointercancel={game.release(:pointer(event.id))}
+    on.pointerup={sound.wake()}
     on.contextmenu.prevent={}
   >
     children()

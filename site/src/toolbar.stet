@@ -53,41 +53,51 @@ pub view PauseDialog() {
   live title = if game.stage == :moored { "How to play" } else { "Paused" }
 
   <dialog.Dialog
+    class="pause"
     aria-label={@title}
     on.close={game.resume()}
     on.keydown={controls.key_down_in_dialog(event)}
+    on.pointerdown={controls.pointer_down_in_pause(event)}
+    // A long press on the sea mustn't open a menu, which would end it.
+    on.contextmenu={if event.target_is_self { event.prevent_default() }}
   >
-    <h2>{@title}</h2>
-    <HowToPlay/>
-    <p>
-      "The kite pulls hardest when it’s straight ahead. Each tug throws the water toward your head, "
-      "so a tug calms water that’s running toward the taps. Bumping a shore sloshes it too. "
-      "Watch for shores yourself, even when it’s “Safe to tug”."
-    </p>
-    <p>"“Too late, it’ll spill” means that you’ll lose some water whether you tug or wait."</p>
-    <p>
-      "Once in each try you can rewind {rewind_seconds} seconds, with Z or by pausing, and it "
-      "costs no points. It needs more than that on the clock, and it’s too late at the beach. "
-      "On the Grand Tour, you can’t rewind past a spill."
-    </p>
-    <p>
-      "You score {points_per_cup} points for each cup you arrive with, and {points_per_second} for "
-      "each second to spare before the bath goes cold at {warm_seconds} seconds."
-    </p>
-    <p>
-      "The Grand Tour is all five crossings on one bath. Each leg is scored on the cups that reach "
-      "its beach, so an early spill costs again and again. Finishing wins a duck, a total of "
-      "{two_ducks.with_commas()} wins two, and {three_ducks.with_commas()} wins three. After the "
-      "first leg your tour is kept, and starting over or leaving gives back the time, but never "
-      "the water."
-    </p>
-    <shortcuts.Sheet commands={controls.commands}/>
-    <footer>
-      if game.can_rewind {
-        <Button class="rewind" on.press={game.rewind()}>"Rewind {rewind_seconds} seconds"</Button>
-      }
-      if game.stage != :moored { <Button on.press={game.start_over()}>"Start over"</Button> }
-      <Button class="primary" autofocus on.press={game.resume()}>"Back to the bath"</Button>
-    </footer>
+    <div class="help">
+      <h2>{@title}</h2>
+      <Help/>
+      <footer>
+        if game.can_rewind {
+          <Button class="rewind" on.press={game.rewind()}>"Rewind {rewind_seconds} seconds"</Button>
+        }
+        if game.stage != :moored { <Button on.press={game.start_over()}>"Start over"</Button> }
+        <Button class="primary" autofocus on.press={game.resume()}>"Back to the bath"</Button>
+      </footer>
+    </div>
   </dialog.Dialog>
+}
+
+view Help() {
+  <HowToPlay/>
+  <p>
+    "The kite pulls hardest when it’s straight ahead. Each tug throws the water toward your head, "
+    "so a tug calms water that’s running toward the taps. Bumping a shore sloshes it too. "
+    "Watch for shores yourself, even when it’s “Safe to tug”."
+  </p>
+  <p>"“Too late, it’ll spill” means that you’ll lose some water whether you tug or wait."</p>
+  <p>
+    "Once in each try you can rewind {rewind_seconds} seconds, with Z or by pausing, and it "
+    "costs no points. It needs more than that on the clock, and it’s too late at the beach. "
+    "On the Grand Tour, you can’t rewind past a spill."
+  </p>
+  <p>
+    "You score {points_per_cup} points for each cup you arrive with, and {points_per_second} for "
+    "each second to spare before the bath goes cold at {warm_seconds} seconds."
+  </p>
+  <p>
+    "The Grand Tour is all five crossings on one bath. Each leg is scored on the cups that reach "
+    "its beach, so an early spill costs again and again. Finishing wins a duck, a total of "
+    "{two_ducks.with_commas()} wins two, and {three_ducks.with_commas()} wins three. After the "
+    "first leg your tour is kept, and starting over or leaving gives back the time, but never "
+    "the water."
+  </p>
+  <shortcuts.Sheet commands={controls.commands}/>
 }

@@ -1,11 +1,13 @@
 import test_tabs { BrowserTab, TestColor, css, wait }
-import ./helpers { hold_space, is_wet, open_game, open_tour, shown }
+import ./helpers { charted, hold_space, is_wet, open_game, open_tour, shown, wait_for_clock }
+import ./rules/courses { Course }
 
 with test_tabs
 
 const drop_color = TestColor { r: 181, g: 241, b: 251, a: 255 }
 const duck_color = TestColor { r: 255, g: 201, b: 60, a: 255 }
 const water_color = TestColor { r: 92, g: 207, b: 230, a: 255 }
+const tub_color = TestColor { r: 240, g: 112, b: 95, a: 255 }
 const label_color = TestColor { r: 207, g: 51, b: 36, a: 255 }
 
 // Whether the main picture has this color within 15 pixels of a point.
@@ -133,4 +135,38 @@ test "after a rewind, the kite is drawn where it was, and the tub points as it d
   tab.press("z")
   wait(100ms)
   expect points.map(((x, y)) => tab.color_at(css("#bay"), x, y)) == before
+}
+
+// The chart's colors at each island, and along a row that crosses the tub.
+fn chart_after_pausing_at(sizes: [(Int, Int)]) -> List<TestColor> {
+  tab = open_game()
+  tab.resize(1280, 720)
+  tab.set_frame_rate(4)
+  tab.press("r")
+  hold_space(tab, 2s)
+  tab.press("p")
+  for (width, height) in sizes {
+    tab.resize(width, height)
+    wait(500ms)
+  }
+
+  tab.resize(1280, 720)
+  tab.press("p")
+  wait_for_clock(tab, "3.0 s")
+  expect shown(tab, "#to-go") == "132 m" and not tab.has_text(css("body"), "went wrong")
+  islands = Course.morning.bay().islands.map(island => island.center)
+  colors = islands.map(center => charted(tab, center.x.clamp(-16.0, 16.0), center.y))
+    + List.filled_by(15, i => charted(tab, F64(i), 8.0))
+  expect colors.has(tub_color)
+  tab.close()
+  colors
+}
+
+test "a window that's tiny for a moment leaves the chart just as it would have been" {
+  set_time_limit(3m)
+
+  // A test's window is never under 100 either way. It's the last size that makes the chart as short
+  // as a real window of 1,000 by 48 does.
+  sizes = [(1000, 48), (1000, 40), (40, 700), (100, 100)]
+  expect chart_after_pausing_at(sizes) == chart_after_pausing_at([])
 }

@@ -1,5 +1,7 @@
 import test_tabs { BrowserTab, TestColor, css, wait }
-import ./helpers { charted, hold_space, is_wet, open_game, open_tour, shown, wait_for_clock }
+import ./helpers {
+  charted, hold_space, is_wet, open_game, open_tour, save_best_tour, shown, wait_for_clock,
+}
 import ./rules/courses { Course }
 
 with test_tabs
@@ -169,4 +171,31 @@ test "a window that's tiny for a moment leaves the chart just as it would have b
   // as a real window of 1,000 by 48 does.
   sizes = [(1000, 48), (1000, 40), (40, 700), (100, 100)]
   expect chart_after_pausing_at(sizes) == chart_after_pausing_at([])
+}
+
+test "on every course, each canvas is as it was once the window is back from any odd shape" {
+  set_time_limit(3m)
+  tab = open_tour(each(0..5))
+  save_best_tour(tab)
+  tug_wildly(tab, 9)
+  tab.press("p")
+  wait(200ms)
+  before = samples(tab)
+  for (width, height) in [(100, 100), (2000, 100), (100, 2000)] {
+    tab.resize(width, height)
+    wait(200ms)
+  }
+
+  tab.resize(360, 640)
+  wait(200ms)
+  expect samples(tab) == before
+}
+
+// Some colors from along each canvas's diagonal.
+fn samples(tab: BrowserTab) -> List<TestColor> {
+  ["#bay", "#cutaway", "#chart"].flat_map(canvas => {
+    box = tab.bounding_box(css(canvas))
+    shares = List.filled_by(12, i => F64(i) / 12.0)
+    shares.map(share => tab.color_at(css(canvas), box.width * share, box.height * share))
+  })
 }

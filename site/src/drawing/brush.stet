@@ -5,6 +5,9 @@ import vectors { Vec2, vec2 }
 
 pub type Point = Vec2<F64>
 
+// A canvas throws if a radius is negative, which would stop it being painted for good.
+pub type Radius = F64 where it >= 0.0
+
 pub data Brush { pen: CanvasRenderingContext2D, width: F64, height: F64 }
 
 // Clears a canvas, and gives a brush for it that measures in CSS pixels. There's none while the
@@ -78,14 +81,14 @@ pub fn Brush.dotted_line(self, color: Str, width: F64, points: [Point]) {
   @pen.set_line_dash(List<F64>())
 }
 
-pub fn Brush.oval(self, color: Str, x: F64, y: F64, half_width: F64, half_height: F64) {
+pub fn Brush.oval(self, color: Str, x: F64, y: F64, half_width: Radius, half_height: Radius) {
   @pen.begin_path()
   @pen.ellipse(x, y, half_width, half_height, 0, 0, tau)
   @pen.fill_style = color
   @pen.fill()
 }
 
-pub fn Brush.disc(self, color: Str, x: F64, y: F64, radius: F64) {
+pub fn Brush.disc(self, color: Str, x: F64, y: F64, radius: Radius) {
   @oval(color, x, y, radius, radius)
 }
 
@@ -105,7 +108,7 @@ pub fn Brush.label(self, color: Str, at: Point, size: F64, text: Str) {
 }
 
 // A light that fades out to its edge. The color has to be six hex digits.
-pub fn Brush.glow(self, color: Str, x: F64, y: F64, radius: F64) {
+pub fn Brush.glow(self, color: Str, x: F64, y: F64, radius: Radius) {
   light = @pen.create_radial_gradient(x, y, 0, x, y, radius)
   light.add_color_stop(0, "{color}aa")
   light.add_color_stop(0.35, "{color}38")

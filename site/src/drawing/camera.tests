@@ -10,3 +10,15 @@ test "what's behind the camera is out of the picture" {
   camera = Camera.following(vec2(0.0, 30.0), width, height)
   expect camera.see(vec2(0.0, each(15.0, 0.0)), up: 1.0).y > height
 }
+
+test "in a picture of any size, everything has a size and a place" (
+  width: u16,
+  height: u16,
+  across: i16,
+  along: i16,
+) {
+  camera = Camera.following(vec2(0.0, 30.0), F64(width) + 1.0, F64(height) + 1.0)
+  place = vec2(F64(across), F64(along))
+  expect camera.zoom > 0.0 and camera.scale_at(place) > 0.0
+  expect camera.see(place).length().is_finite()
+}

@@ -14,7 +14,8 @@ pub fn draw_chart(brush: Brush, frame: Frame) {
   brush.box(weather.near_sea, 0.0, 0.0, brush.width, brush.height)
   brush.box(weather.sand, 0.0, 0.0, brush.width, margin)
   for island in bay.islands {
-    (at, size) = (plot(brush, bay, island.center), pixels_per_meter(brush, bay) * island.radius)
+    at = plot(brush, bay, island.center)
+    size = pixels_per_meter(brush.width, brush.height, bay) * island.radius
     middle = if island.scenery == :rocks { weather.stone } else { weather.grass }
     brush.oval(weather.sand, at.x, at.y, size.x, size.y)
     brush.oval(middle, at.x, at.y, size.x * 0.75, size.y * 0.75)
@@ -30,11 +31,11 @@ pub fn draw_chart(brush: Brush, frame: Frame) {
   brush.disc(enamel, tub.x, tub.y, 3.3)
 }
 
-fn pixels_per_meter(brush: Brush, bay: Bay) -> Point {
-  vec2(brush.width / (2.0 * half_width), (brush.height - 2.0 * margin) / bay.length)
+fn pixels_per_meter(width: F64, height: F64, bay: Bay) -> Point {
+  vec2(width / (2.0 * half_width), (height - 2.0 * margin) / bay.length)
 }
 
 fn plot(brush: Brush, bay: Bay, place: Vector) -> Point {
-  offset = place.times(pixels_per_meter(brush, bay))
+  offset = place.times(pixels_per_meter(brush.width, brush.height, bay))
   vec2(brush.width / 2.0 + offset.x, brush.height - margin - offset.y)
 }

@@ -67,3 +67,7 @@ The released page was driven in Chromium, with touch emulated. No real phone or 
 2. **Should P, Z, R and M work on a keyboard that isn't Latin?** With a Russian layout, the P and Z keys did nothing. Escape and the buttons are still there.
 3. **Should the first screen fit large text?** With the browser's text at 24 pixels, on a touch screen of 390 by 664, the courses hide most of the tub and the lesson covers part of the tour's goal. "What stays in sight" doesn't say which sizes of text it covers.
 4. **Should the right mouse button keep the line tight?** Hold the left one, press the right, and let go of the left. The line pulls until the right is let go too.
+
+## Since those reviews
+
+Their four bugs are fixed, and one damaged best no longer costs the others. The owner settled every other question by leaving the game as it is, and README.md gives each limit.

@@ -1,5 +1,7 @@
 import json
 import test_tabs { BrowserTab, TestColor, becomes_true, css, open_blank_tab, wait }
+import ./rules/courses { Course }
+import ./rules/logbook { Entry, Logbook }
 import ./rules/sailing { held_through }
 import ./rules/tour { BestTour }
 
@@ -56,6 +58,13 @@ pub fn cross_without_steering(tab: BrowserTab) {
 pub fn save_best(tab: BrowserTab, cups: Int) {
   logbook = `{"entries": {"morning": {"score": {"ticks": 1800, "cups": CUPS}, "recording": {"changes": [0]}}}}`
   tab.store(:local, "bathtub-logbook", logbook.replace("CUPS", "{cups}"))
+}
+
+// The best that the page has saved for a course.
+pub fn saved_best(tab: BrowserTab, course: Course) -> Entry {
+  text = tab.stored(:local, "bathtub-logbook") else panic("nothing was saved")
+  logbook = json.decode<Logbook>(text)
+  logbook.best(course) else panic("the course has no best")
 }
 
 // The point is on the cutaway's own grid, where the rim is at 62 and a full bath's level is at 81.

@@ -1,13 +1,10 @@
 // Rewinding a crossing on the page.
-import json
 import test_tabs { BrowserTab, becomes_true, css, role, wait }
 import ./helpers {
-  charted, hold_space, open_game, open_tour, place_in_window, save_best_tour, save_tour, shown,
-  standing, wait_for_clock,
+  charted, hold_space, open_game, open_tour, place_in_window, save_best_tour, save_tour, saved_best,
+  shown, standing, wait_for_clock,
 }
-import ./rules/courses { Course }
-import ./rules/logbook { Logbook }
-import ./rules/replay { Replay }
+import ./rules/sailing { replayed }
 import ./rules/score { clock_text }
 import ./rules/voyage { Voyage }
 
@@ -152,13 +149,7 @@ test "the best tour's tub goes back too, with the water that it had" {
 
 // How Morning Dip's saved best stands after this many ticks.
 fn saved_best_at(tab: BrowserTab, ticks: Int) -> Voyage {
-  text = tab.stored(:local, "bathtub-logbook") else panic("nothing was saved")
-  logbook = json.decode<Logbook>(text)
-  best = logbook.best(:morning) else panic("the course has no best")
-  var replay = Replay(Course.morning.bay(), best.recording)
-  for _ in 0..ticks { replay.advance() }
-
-  replay.voyage
+  replayed(:morning, saved_best(tab, :morning).recording, ticks: ticks)
 }
 
 // The best's tub is a pale spot, and nothing else on the chart is both so red and so blue.

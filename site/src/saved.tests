@@ -1,7 +1,9 @@
-import json
 import test_tabs { BrowserTab, css, wait }
-import ./helpers { charted, cross_without_steering, hold_space, open_game, save_best, shown }
-import ./rules/replay { Recording, Replay }
+import ./helpers {
+  charted, cross_without_steering, hold_space, open_game, save_best, saved_best, shown,
+}
+import ./rules/replay { Recording }
+import ./rules/sailing { replayed }
 
 with test_tabs
 
@@ -33,13 +35,9 @@ test "what's saved replays to the same score, even after an abandoned try" {
   hold_space(tab, 300ms)
   tab.press("r")
   cross_without_steering(tab)
-  text = tab.stored(:local, "bathtub-logbook") else panic("nothing was saved")
-  stored = json.decode<Logbook>(text)
-  best = stored.best(:morning) else panic("the course has no best")
-  var replay = Replay(Course.morning.bay(), best.recording)
-  for _ in 0..best.score.ticks { replay.advance() }
-
-  expect replay.voyage.stage == :arrived and replay.voyage.score() == best.score
+  best = saved_best(tab, :morning)
+  ashore = replayed(:morning, best.recording, ticks: best.score.ticks)
+  expect ashore.stage == :arrived and ashore.score() == best.score
 }
 
 test "a best with more cups than a bath holds is ignored" {
@@ -95,14 +93,11 @@ test "beside a damaged best, another outlasts the next save, and its tub still r
   expect best_of(tab, :morning) == ("Best 1,732. Score 1,900 for a second duck.", 1)
   expect best_of(tab, :narrows) == ("Best 1,708. Score 1,800 for a second duck.", 1)
 
-  var replay = Replay(Course.narrows.bay(), Recording { changes: [0] })
-  for _ in 0..1200 { replay.advance() }
-
   // The best's tub is a pale spot. This course is 175 meters long, where `charted` takes 140.
   tab.set_frame_rate(4)
   tab.press("space")
   wait(20s)
-  place = replay.voyage.tub.position
+  place = replayed(:narrows, Recording { changes: [0] }, ticks: 1200).tub.position
   spot = charted(tab, place.x, place.y * 140.0 / 175.0)
   expect spot.r > 150 and spot.b > 205
 }

@@ -1,6 +1,7 @@
 import ./bath { Cups }
 import ./bay { half_width }
 import ./kite { Line }
+import ./sailing { hold }
 import ./tour { three_ducks }
 import ./tub { tub_radius }
 import ./voyage { Voyage }
@@ -16,10 +17,6 @@ test "no shore forms a pocket with another, or with a rope" {
       expect one.distance_to(other.center) - other.radius > tub_width
     }
   }
-}
-
-fn hold(edit voyage: Voyage, line: Line, ticks: Int) {
-  for _ in 0..ticks { _ = voyage.advance(line) }
 }
 
 fn is_afloat(voyage: Voyage) -> Bool {

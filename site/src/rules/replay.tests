@@ -1,4 +1,5 @@
 import ./courses { Course }
+import ./sailing { replayed }
 import ./score { Score }
 
 test "a replay ends up exactly where the crossing did" (course: Course, spells: [u8; 12]) {
@@ -11,18 +12,13 @@ test "a replay ends up exactly where the crossing did" (course: Course, spells: 
     }
   }
 
-  var replay = Replay(course.bay(), recording)
-  for _ in 0..voyage.ticks { replay.advance() }
-
-  expect replay.voyage.tub == voyage.tub and replay.voyage.score() == voyage.score()
+  again = replayed(course, recording, ticks: voyage.ticks)
+  expect again.tub == voyage.tub and again.score() == voyage.score()
 }
 
 fn replayed_score(course: Course) -> Score {
   changes: List<Int> = [0, 30, 84, 200, 330, 480, 560, 700, 742, 900, 1010]
-  var replay = Replay(course.bay(), Recording { kite_ticks: 100, changes })
-  for _ in 0..12_000 { replay.advance() }
-
-  replay.voyage.score()
+  replayed(course, Recording { kite_ticks: 100, changes }, ticks: 12_000).score()
 }
 
 // Browsers hold recordings from earlier versions. These scores are what the first version gave, so
@@ -43,14 +39,11 @@ test "a replay sets off with the water that the crossing had at its first tug" (
     _ = voyage.advance(line)
   }
 
-  var replay = Replay(Course.narrows.bay(), recording)
-  expect replay.voyage.bath.remaining == cups
-  for _ in 0..200 { replay.advance() }
-
-  expect replay.voyage.bath == voyage.bath
+  expect replayed(:narrows, recording, ticks: 0).bath.remaining == cups
+  expect replayed(:narrows, recording, ticks: 200).bath == voyage.bath
 }
 
 test "a recording from before there were tours sets off with a full bath" {
   recording = json.decode<Recording>(`{"kite_ticks": 100, "changes": [0, 30]}`)
-  expect Replay(Course.morning.bay(), recording).voyage.bath.remaining == 500
+  expect replayed(:morning, recording, ticks: 0).bath.remaining == 500
 }

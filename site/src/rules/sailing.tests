@@ -1,13 +1,30 @@
-// Ways for tests to sail a tour, with no page.
+// Ways for tests to sail a crossing or a tour, with no page.
+import ./courses { Course }
 import ./kite { Line }
-import ./replay { Recording }
+import ./replay { Recording, Replay }
 import ./tour { Tour }
+import ./voyage { Voyage }
+
+pub fn hold(edit voyage: Voyage, line: Line, ticks: Int) {
+  for _ in 0..ticks { _ = voyage.advance(line) }
+}
+
+// How a recording's tub stands after this many ticks, or else on reaching the beach.
+pub fn replayed(course: Course, recording: Recording, ticks: Int? = none) -> Voyage {
+  var replay = Replay(course.bay(), recording)
+  if ticks is some(count) {
+    for _ in 0..count { replay.advance() }
+  } else {
+    while replay.voyage.stage != :arrived { replay.advance() }
+  }
+
+  replay.voyage
+}
 
 // Makes one try at the next leg, and holds the line until the beach or for this many ticks.
 pub fn hold_on(edit tour: Tour, ticks_waited: Int = 0, ticks_held: Int? = none) {
   var voyage = tour.moor(), recording = Recording {}
-  for _ in 0..ticks_waited { _ = voyage.advance(:slack) }
-
+  hold(edit voyage, :slack, ticks_waited)
   while voyage.stage != :arrived and voyage.ticks != ticks_held {
     recording.note(voyage, :taut)
     _ = voyage.advance(:taut)

@@ -1,6 +1,5 @@
 import ./kite { Line }
-import ./replay { Replay }
-import ./sailing { held_through, hold_on }
+import ./sailing { held_through, hold_on, replayed }
 import ./score { Score, clock_text }
 
 fn spills(tour: Tour) -> List<Int> { List.filled_by(5, leg => Int(tour.spilled_on(leg))) }
@@ -78,12 +77,7 @@ test "however it's sailed and restarted, a tour counts each spill and leg once, 
 }
 
 fn replayed_total(tour: Tour) -> Int {
-  Course.all.sum(course => {
-    var replay = Replay(course.bay(), tour.legs[Int(course)].recording)
-    while replay.voyage.stage != :arrived { replay.advance() }
-
-    replay.voyage.score().points()
-  })
+  Course.all.sum(course => replayed(course, tour.legs[Int(course)].recording).score().points())
 }
 
 test "the best tour is the first, until one has a higher total" {

@@ -1,12 +1,9 @@
 import vectors { vec2 }
 import ./bay { Island }
 import ./courses { Course }
+import ./sailing { hold }
 
 const open_water = Bay { length: 60.0, ticks_per_eight: 240, islands: [] }
-
-fn hold(edit voyage: Voyage, line: Line, ticks: Int) {
-  for _ in 0..ticks { _ = voyage.advance(line) }
-}
 
 test "until the first tug the kite flies, and nothing else moves" {
   var voyage = Voyage(open_water)
@@ -152,12 +149,9 @@ test push_from {
 test "the warning goes by the water that's really there" {
   (cups, cue, lost) = each((433, Cue.ready, 0), (500, Cue.risky, 14))
   var voyage = Voyage(Course.narrows.bay(), cups: cups)
-  for tick in 0..90 {
-    _ = voyage.advance(if tick < 30 { :taut } else { :slack })
-  }
-
+  hold(edit voyage, :taut, 30)
+  hold(edit voyage, :slack, 60)
   expect voyage.cue() == cue
-  for _ in 0..84 { _ = voyage.advance(:taut) }
-
+  hold(edit voyage, :taut, 84)
   expect voyage.bath.remaining == cups - lost
 }

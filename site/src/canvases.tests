@@ -1,6 +1,7 @@
 import test_tabs { BrowserTab, TestColor, css, wait }
 import ./helpers {
-  charted, hold_space, is_wet, open_game, open_tour, save_best_tour, shown, wait_for_clock,
+  charted, hold_space, is_wet, open_game, open_tour, save_best_tour, shown, tub_color,
+  wait_for_clock,
 }
 import ./rules/courses { Course }
 
@@ -9,7 +10,6 @@ with test_tabs
 const drop_color = TestColor { r: 181, g: 241, b: 251, a: 255 }
 const duck_color = TestColor { r: 255, g: 201, b: 60, a: 255 }
 const water_color = TestColor { r: 92, g: 207, b: 230, a: 255 }
-const tub_color = TestColor { r: 240, g: 112, b: 95, a: 255 }
 const label_color = TestColor { r: 207, g: 51, b: 36, a: 255 }
 
 // Whether the main picture has this color within 15 pixels of a point.
@@ -157,8 +157,8 @@ fn chart_after_pausing_at(sizes: [(Int, Int)]) -> List<TestColor> {
   wait_for_clock(tab, "3.0 s")
   expect shown(tab, "#to-go") == "132 m" and not tab.has_text(css("body"), "went wrong")
   islands = Course.morning.bay().islands.map(island => island.center)
-  colors = islands.map(center => charted(tab, center.x.clamp(-16.0, 16.0), center.y))
-    + List.filled_by(15, i => charted(tab, F64(i), 8.0))
+  colors = islands.map(center => charted(tab, :morning, center.x.clamp(-16.0, 16.0), center.y))
+    + List.filled_by(15, i => charted(tab, :morning, F64(i), 8.0))
   expect colors.has(tub_color)
   tab.close()
   colors

@@ -74,13 +74,6 @@ pub fn is_wet(tab: BrowserTab, x: F64, y: F64) -> Bool {
   color.b - color.r > 80
 }
 
-// The chart's color at a place on the first course, which is 34 meters by 140.
-pub fn charted(tab: BrowserTab, across: F64, along: F64) -> TestColor {
-  box = tab.bounding_box(css("#chart"))
-  y = box.height - 10.0 - (box.height - 20.0) * along / 140.0
-  tab.color_at(css("#chart"), box.width * (0.5 + across / 34.0), y)
-}
-
 pub fn choose_tour(tab: BrowserTab) { tab.click(css("[role=tab]:last-child")) }
 
 // Saves a tour that has held through this many legs, as another tab would.
@@ -112,4 +105,24 @@ pub const on_leg_1 = "Leg 1 of 5: Morning Dip | Five crossings on one bath."
 
 pub fn on_leg_2(cups: Int) -> Text {
   "Leg 2 of 5: Loofah Narrows | {cups} cups left. Total 1,732."
+}
+
+// The chart's color at a place on a course, in meters. Every bay is 34 meters wide.
+pub fn charted(tab: BrowserTab, course: Course, across: F64, along: F64) -> TestColor {
+  box = tab.bounding_box(css("#chart"))
+  y = box.height - 10.0 - (box.height - 20.0) * along / course.bay().length
+  tab.color_at(css("#chart"), box.width * (0.5 + across / 34.0), y)
+}
+
+pub const tub_color = TestColor { r: 240, g: 112, b: 95, a: 255 }
+
+pub type Spot = tub | ghost | sea | something_else
+
+// What's at that place on the chart. The ghost is a pale spot that the sea shows through, and
+// nothing else is both so red and so blue. Only the sea has next to no red.
+pub fn spot_at(tab: BrowserTab, course: Course, across: F64, along: F64) -> Spot {
+  color = charted(tab, course, across, along)
+  if color == tub_color { return :tub }
+  if color.r > 150 and color.b > 205 { return :ghost }
+  if color.r < 50 { :sea } else { :something_else }
 }

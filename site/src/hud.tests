@@ -1,7 +1,7 @@
-import test_tabs { BrowserTab, TestColor, css, role, wait }
+import test_tabs { BrowserTab, css, role, wait }
 import ./helpers {
   charted, choose_tour, hold_space, is_wet, open_game, open_tour, save_best, save_best_tour,
-  save_tour, shown,
+  save_tour, shown, spot_at,
 }
 
 with test_tabs
@@ -86,16 +86,17 @@ test "when it's too late, the arrows are red crosses" {
   expect (mark.r, mark.g) == (232, 48)
 }
 
-const tub_color = TestColor { r: 240, g: 112, b: 95, a: 255 }
-
 test "the chart shows the islands, and the tub on the side that it was pulled to" {
   set_time_limit(2m)
   (delay, side) = each((0ms, 1.0), (2100ms, -1.0))
   tab = open_game()
   wait(delay)
   hold_space(tab, 2s)
-  expect charted(tab, 5.6 * side, 6.0) == tub_color and charted(tab, -5.6 * side, 6.0).r < 50
-  expect charted(tab, 11.0, 74.0).g > 190 and charted(tab, -11.0, 74.0).g < 150
+  expect spot_at(tab, :morning, 5.6 * side, 6.0) == :tub
+  expect spot_at(tab, :morning, -5.6 * side, 6.0) == :sea
+
+  // There's a green island on the right, and only water across from it.
+  expect charted(tab, :morning, 11.0, 74.0).g > 190 and charted(tab, :morning, -11.0, 74.0).g < 150
 }
 
 test "the best crossing's tub sets off with the player's, and goes its own way" {
@@ -106,7 +107,7 @@ test "the best crossing's tub sets off with the player's, and goes its own way" 
 
   tab.press("space")
   wait(2s)
-  expect (charted(tab, 5.6, 6.5).r > 150) == has_best
+  expect spot_at(tab, :morning, 5.6, 6.5) == if has_best { :ghost } else { :sea }
 }
 
 test "a best on one course doesn't race on another" {
@@ -117,8 +118,8 @@ test "a best on one course doesn't race on another" {
   tab.press("space")
   wait(2s)
 
-  // This course has the same kite, but it's 175 meters long.
-  expect charted(tab, 5.6, 6.5 * 140.0 / 175.0).r < 50
+  // This course has the same kite, so a ghost would be at the same place.
+  expect spot_at(tab, :narrows, 5.6, 6.5) == :sea
 }
 
 test "the best tour's own leg races with the water that it had then" {
@@ -143,5 +144,5 @@ test "the best tour races only on a tour, and a course's best only on a single c
 
   tab.press("space")
   wait(2s)
-  expect (charted(tab, 5.6, 6.5).r > 150) == (is_touring == has_best_tour)
+  expect spot_at(tab, :morning, 5.6, 6.5) == if is_touring == has_best_tour { :ghost } else { :sea }
 }

@@ -1,12 +1,11 @@
 // Rewinding a crossing on the page.
 import test_tabs { BrowserTab, becomes_true, css, role, wait }
 import ./helpers {
-  charted, hold_space, open_game, open_tour, place_in_window, save_best_tour, save_tour, saved_best,
-  shown, standing, wait_for_clock,
+  Spot, hold_space, open_game, open_tour, place_in_window, save_best_tour, save_tour, saved_best,
+  shown, spot_at, standing, wait_for_clock,
 }
 import ./rules/sailing { replayed }
 import ./rules/score { clock_text }
-import ./rules/voyage { Voyage }
 
 with test_tabs
 
@@ -147,15 +146,10 @@ test "the best tour's tub goes back too, with the water that it had" {
   expect shown(tab, "#remaining, #rival") == "460 | The best tour’s tub has 420 cups."
 }
 
-// How Morning Dip's saved best stands after this many ticks.
-fn saved_best_at(tab: BrowserTab, ticks: Int) -> Voyage {
-  replayed(:morning, saved_best(tab, :morning).recording, ticks: ticks)
-}
-
-// The best's tub is a pale spot, and nothing else on the chart is both so red and so blue.
-fn charts_best_as(tab: BrowserTab, voyage: Voyage) -> Bool {
-  color = charted(tab, voyage.tub.position.x, voyage.tub.position.y)
-  color.r > 150 and color.b > 205
+// What the chart has at the place that Morning Dip's saved best reaches after this many ticks.
+fn spot_on_best_path(tab: BrowserTab, ticks: Int) -> Spot {
+  place = replayed(:morning, saved_best(tab, :morning).recording, ticks: ticks).tub.position
+  spot_at(tab, :morning, place.x, place.y)
 }
 
 test "the pause dialog rewinds a crossing, which becomes the best, and races as it was kept" {
@@ -177,24 +171,23 @@ test "the pause dialog rewinds a crossing, which becomes the best, and races as 
   expect tab.has_text(css(".result"), "That’s your best yet.")
 
   tab.reload()
-  ashore = saved_best_at(tab, 1890)
+  ashore = replayed(:morning, saved_best(tab, :morning).recording, ticks: 1890)
   expect ashore.stage == :arrived and clock_text(ashore.ticks) == "31.4 s"
   expect ashore.bath.remaining == 425
   set_off(tab)
   tab.resize(800, 800)
   wait(14s)
-  expect charts_best_as(tab, saved_best_at(tab, 840))
+  expect spot_on_best_path(tab, 840) == :ghost
   tab.press("z")
   expect shown(tab, "#time") == "9.0 s"
 
-  // The next frame is 15 ticks on, and has the player's tub drawn on top of the best's.
+  // The next frame is 15 ticks on, and has the player's tub drawn on top of the ghost.
   wait(250ms)
-  both = saved_best_at(tab, 555).tub.position
-  expect charted(tab, both.x, both.y).b < 130 and not charts_best_as(tab, saved_best_at(tab, 855))
+  expect spot_on_best_path(tab, 555) == :tub and spot_on_best_path(tab, 855) != :ghost
   wait_for_clock(tab, "28.0 s")
-  expect charts_best_as(tab, saved_best_at(tab, 1680)) and not charts_best_as(tab, ashore)
+  expect spot_on_best_path(tab, 1680) == :ghost and spot_on_best_path(tab, 1890) != :ghost
   wait_for_clock(tab, "31.5 s")
-  expect charts_best_as(tab, ashore)
+  expect spot_on_best_path(tab, 1890) == :ghost
 }
 
 test "Z rewinds from the pause dialog too, and so does a key on its button, however long it's held" {

@@ -1,6 +1,6 @@
 import test_tabs { BrowserTab, css, wait }
 import ./helpers {
-  charted, cross_without_steering, hold_space, open_game, save_best, saved_best, shown,
+  cross_without_steering, hold_space, open_game, save_best, saved_best, shown, spot_at,
 }
 import ./rules/replay { Recording }
 import ./rules/sailing { replayed }
@@ -93,13 +93,11 @@ test "beside a damaged best, another outlasts the next save, and its tub still r
   expect best_of(tab, :morning) == ("Best 1,732. Score 1,900 for a second duck.", 1)
   expect best_of(tab, :narrows) == ("Best 1,708. Score 1,800 for a second duck.", 1)
 
-  // The best's tub is a pale spot. This course is 175 meters long, where `charted` takes 140.
   tab.set_frame_rate(4)
   tab.press("space")
   wait(20s)
   place = replayed(:narrows, Recording { changes: [0] }, ticks: 1200).tub.position
-  spot = charted(tab, place.x, place.y * 140.0 / 175.0)
-  expect spot.r > 150 and spot.b > 205
+  expect spot_at(tab, :narrows, place.x, place.y) == :ghost
 }
 
 test "muting outlasts a reload" {

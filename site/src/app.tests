@@ -299,7 +299,7 @@ test "a small square window shows the courses, and then the tub" with test_tabs 
 
 test "on an upright tablet, the kite stays in sight at the right of its loop" with test_tabs {
   set_time_limit(2m)
-  tab = open_game()
+  tab = open_game(ticks_waited: 6)
   tab.resize(768, 1024)
   hold_space(tab, 1s)
   kite = tab.color_at(css("#bay"), 694.0, 222.0)
@@ -319,7 +319,7 @@ test "the arrows point at the kite, and turn to red crosses when a tug would spi
   set_time_limit(2m)
   has_tugged = each(false, true)
   tab = open_game()
-  wait(800ms)
+  wait(900ms)
 
   // The kite is weak out at the side, so it's the third quick tug that would spill.
   for _ in 0..2 {
@@ -336,7 +336,7 @@ test "the arrows point at the kite, and turn to red crosses when a tug would spi
 test "the arrows reach farthest when the kite is straight downwind" with test_tabs {
   set_time_limit(2m)
   tab = open_game()
-  wait(2s)
+  wait(2100ms)
 
   // At full strength the last tip is 12.65 meters ahead, so its row is 248 + 368 * 15 / 27.65.
   expect tab.color_at(css("#bay"), 640.0, 447.0).r == 255
@@ -346,7 +346,7 @@ test "the line is drawn straight only while it's held" with test_tabs {
   set_time_limit(2m)
   is_held = each(false, true)
   tab = open_game()
-  wait(1s)
+  wait(1100ms)
   if is_held { tab.key_down("space") }
 
   // This point is on the straight line from the bather's hands to the kite, and over open sea.
@@ -357,6 +357,7 @@ test "the line is drawn straight only while it's held" with test_tabs {
 test "the buoys are drawn where the tub would hit the ropes" with test_tabs {
   set_time_limit(2m)
   tab = open_game()
+  wait(100ms)
 
   // A red pair is 23 meters from the camera, where 17 meters across is 554 pixels.
   for x in [640.0 - 554.0, 640.0 + 554.0] {

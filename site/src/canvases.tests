@@ -32,7 +32,7 @@ fn streams(tab: BrowserTab) -> (Bool, Bool) {
 
 test "a badly timed tug is shown spilling at the head end, until the wave has passed" {
   set_time_limit(2m)
-  tab = open_game()
+  tab = open_game(ticks_waited: 6)
   hold_space(tab, 300ms)
   wait(1100ms)
   expect streams(tab) == (false, false) and not shows_label(tab)
@@ -53,7 +53,7 @@ test "a badly timed tug is shown spilling at the head end, until the wave has pa
 test "running into an island is shown spilling at the taps" {
   set_time_limit(2m)
   tab = open_game()
-  wait(1200ms)
+  wait(1300ms)
   hold_space(tab, 6100ms)
   expect shown(tab, ".gauge dd") == "455 | 45"
   expect is_wet(tab, 246.0, 70.0) and streams(tab) == (false, true)
@@ -73,7 +73,7 @@ fn tug_wildly(tab: BrowserTab, tugs: Int) {
 test "the side view's level falls with the cups that are left" {
   set_time_limit(2m)
   (tugs, figures, level) = each((1, "500 | 0", 81.2), (9, "350 | 150", 99.4))
-  tab = open_game()
+  tab = open_game(ticks_waited: 6)
   tug_wildly(tab, tugs)
 
   // The water rocks about its middle. There a full bath is 60.8 deep, on a floor that's at 142.
@@ -83,7 +83,7 @@ test "the side view's level falls with the cups that are left" {
 
 test "a tub that's more than half empty looks it, and its duck stays inside" {
   set_time_limit(2m)
-  tab = open_game()
+  tab = open_game(ticks_waited: 6)
   expect has_color_near(tab, duck_color, 690, 560) and has_color_near(tab, water_color, 695, 560)
   tug_wildly(tab, 60)
   expect shown(tab, ".gauge dd") == "219 | 281"
@@ -110,7 +110,7 @@ test "both pictures of the bath show the water that the tour has left" {
 test "no stream, drop or label lingers from the seconds that a rewind undid" {
   set_time_limit(2m)
   tab = open_game()
-  wait(1200ms)
+  wait(1300ms)
   hold_space(tab, 6100ms)
   expect streams(tab) == (false, true) and shows_label(tab)
   expect has_color_near(tab, drop_color, 585, 520)
@@ -124,7 +124,7 @@ test "no stream, drop or label lingers from the seconds that a rewind undid" {
 test "after a rewind, the kite is drawn where it was, and the tub points as it did" {
   set_time_limit(2m)
   tab = open_game()
-  wait(1100ms)
+  wait(1200ms)
   tab.key_down("space")
   wait(1200ms)
 
@@ -144,7 +144,6 @@ fn chart_after_pausing_at(sizes: [(Int, Int)]) -> List<TestColor> {
   tab = open_game()
   tab.resize(1280, 720)
   tab.set_frame_rate(4)
-  tab.press("r")
   hold_space(tab, 2s)
   tab.press("p")
   for (width, height) in sizes {

@@ -43,7 +43,7 @@ test "either of two fingers holds the line, and an interrupted touch lets go" {
 
 test "the tub stops after the line is let go, and the clock runs on" {
   set_time_limit(2m)
-  tab = open_game()
+  tab = open_game(ticks_waited: 6)
   hold_space(tab, 1s)
   wait(5s)
   stopped_at = shown(tab, "#to-go")

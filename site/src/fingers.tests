@@ -9,7 +9,6 @@ fn set_off_holding(selector: Str) -> BrowserTab {
   tab = open_game(has_touch_screen: true)
   tab.resize(390, 800)
   tab.set_frame_rate(4)
-  tab.press("r")
   touch_middle(tab, css(selector), 1)
   tab
 }

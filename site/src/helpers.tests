@@ -7,13 +7,17 @@ import ./rules/tour { BestTour }
 
 // Opens the game at ten frames a second, which plays the same and is quicker to test. A touch
 // screen gets larger buttons and text.
-pub fn open_game(has_touch_screen: Bool = false) -> BrowserTab {
+//
+// The kite flies while the tub is moored, so what a hold does depends on the wait before it. From
+// the first moored tick, holding to Morning Dip's beach scores 1,732, and six ticks later it scores
+// 2,012. Choosing a course or starting over puts the kite back on that first tick.
+pub fn open_game(ticks_waited: Int = 0, has_touch_screen: Bool = false) -> BrowserTab {
   tab = open_blank_tab()
   if has_touch_screen { tab.add_touch_screen() }
 
   tab.visit("/")
   tab.set_frame_rate(10)
-  wait(100ms)
+  wait(1s * ticks_waited / 60)
   tab
 }
 

@@ -12,7 +12,7 @@ fn cups(tab: BrowserTab, selector: Str) -> Int {
 
 test "one tug rocks the water to the head end and back, and spills nothing" {
   set_time_limit(2m)
-  tab = open_game()
+  tab = open_game(ticks_waited: 6)
   tab.key_down("space")
   wait(400ms)
   expect is_wet(tab, 54.0, 70.0) and not is_wet(tab, 244.0, 90.0)
@@ -24,7 +24,7 @@ test "one tug rocks the water to the head end and back, and spills nothing" {
 
 test "tugging against the warning spills, and the two counts still make 500" {
   set_time_limit(2m)
-  tab = open_game()
+  tab = open_game(ticks_waited: 6)
   hold_space(tab, 300ms)
   wait(1100ms)
   expect shown(tab, "#advice") == "Wait, it’ll spill"
@@ -35,7 +35,7 @@ test "tugging against the warning spills, and the two counts still make 500" {
 
 test "a player who tugs only when it's called safe never spills" {
   set_time_limit(120s)
-  tab = open_game()
+  tab = open_game(ticks_waited: 6)
   var tugs = 0
   for _ in 0..25 {
     if shown(tab, "#advice") == "Safe to tug" {
@@ -51,9 +51,7 @@ test "a player who tugs only when it's called safe never spills" {
 
 // Plays from a fresh start, up to a tenth of a second after the line is let go.
 fn just_let_go(ticks_waited: Int, ticks_held: Int) -> BrowserTab {
-  tab = open_game()
-  tab.press("r")
-  wait(1s * ticks_waited / 60)
+  tab = open_game(ticks_waited: ticks_waited)
   hold_space(tab, 1s * ticks_held / 60)
   wait(100ms)
   tab
@@ -89,7 +87,7 @@ test "when it's too late, the arrows are red crosses" {
 test "the chart shows the islands, and the tub on the side that it was pulled to" {
   set_time_limit(2m)
   (delay, side) = each((0ms, 1.0), (2100ms, -1.0))
-  tab = open_game()
+  tab = open_game(ticks_waited: 6)
   wait(delay)
   hold_space(tab, 2s)
   expect spot_at(tab, :morning, 5.6 * side, 6.0) == :tub
@@ -140,7 +138,7 @@ test "the best tour races only on a tour, and a course's best only on a single c
   (is_touring, has_best_tour) = (each(false, true), each(false, true))
   tab = open_game()
   if has_best_tour { save_best_tour(tab) } else { save_best(tab, 400) }
-  if is_touring { choose_tour(tab) } else { tab.press("r") }
+  if is_touring { choose_tour(tab) }
 
   tab.press("space")
   wait(2s)

@@ -76,7 +76,6 @@ test "a spill in another tab moors this one, with the cups that are left" {
   second = open_game()
   second.resize(360, 640)
   second.set_frame_rate(4)
-  second.press("r")
   hold_space(second, 15s)
   expect standing(first) == on_leg_2(420) and not first.is_visible(role(:dialog))
   first.press("r")
@@ -89,7 +88,6 @@ test "when two tabs sail a leg at once, only one goes on, and the leg counts onc
   tabs = [open_tour(1), open_tour(1)]
   for tab in tabs {
     tab.set_frame_rate(4)
-    tab.press("r")
     tab.key_down("space")
   }
 

@@ -3,7 +3,7 @@ import ./helpers { cross_without_steering, open_game, save_best, shown }
 
 test "a crossing ends with its score added up, and leads to the next" with test_tabs {
   set_time_limit(3m)
-  tab = open_game()
+  tab = open_game(ticks_waited: 6)
   cross_without_steering(tab)
   tab.press("space")
 
@@ -25,7 +25,6 @@ test "the goal after a poor crossing is the first duck that the best hasn't won"
   set_time_limit(3m)
   tab = open_game()
   save_best(tab, 349)
-  tab.press("r")
   cross_without_steering(tab)
   for cups in [349, 350, 449, 450, 500] {
     save_best(tab, cups)

@@ -9,7 +9,7 @@ with test_tabs
 
 test "a better crossing becomes the best, and outlasts a reload" {
   set_time_limit(3m)
-  tab = open_game()
+  tab = open_game(ticks_waited: 6)
   save_best(tab, 100)
   expect shown(tab, ".best") == "Best 1,400. Score 1,900 for a second duck."
   cross_without_steering(tab)
@@ -21,7 +21,7 @@ test "a better crossing becomes the best, and outlasts a reload" {
 
 test "a worse crossing leaves the best alone" {
   set_time_limit(3m)
-  tab = open_game()
+  tab = open_game(ticks_waited: 6)
   save_best(tab, 500)
   cross_without_steering(tab)
   expect shown(tab, ".result p") == "Your best is 2,200. All your ducks are in a row."
@@ -31,7 +31,7 @@ test "a worse crossing leaves the best alone" {
 
 test "what's saved replays to the same score, even after an abandoned try" {
   set_time_limit(3m)
-  tab = open_game()
+  tab = open_game(ticks_waited: 6)
   hold_space(tab, 300ms)
   tab.press("r")
   cross_without_steering(tab)
@@ -87,7 +87,6 @@ test "a damaged best is ignored, and another course keeps its best and its duck"
 test "beside a damaged best, another outlasts the next save, and its tub still races" {
   set_time_limit(4m)
   tab = open_damaged(`"cups":433`, `"cups":501`)
-  tab.press("r")
   cross_without_steering(tab)
   tab.reload()
   expect best_of(tab, :morning) == ("Best 1,732. Score 1,900 for a second duck.", 1)

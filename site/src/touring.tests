@@ -78,6 +78,8 @@ test "a single crossing between legs has a full bath, and leaves the tour alone"
   set_time_limit(3m)
   tab = open_tour(1)
   tab.click(role(:tab, "1 Morning Dip 0 of 3 ducks"))
+
+  // Six ticks' wait gives this crossing other figures than the tour's first leg has.
   wait(100ms)
   cross_without_steering(tab)
   expect tab.is_visible("460 cups left, 40 spilled")

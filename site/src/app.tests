@@ -1,11 +1,12 @@
-import test_tabs { BoundingBox, BrowserTab, becomes_true, css, open_tab, role, wait }
+import test_tabs { BoundingBox, BrowserTab, css, open_tab, role, wait }
 import vectors { vec2 }
 import ./drawing/brush { Point }
 import ./drawing/camera { Camera }
 import ./drawing/pose { Pose }
 import ./drawing/rigging { kite_point }
 import ./helpers {
-  cross_without_steering, hold_space, open_game, open_tour, save_best, save_best_tour,
+  cross_without_steering, hold_space, open_game, open_tour, save_best, save_best_tour, set_off,
+  wait_for_result,
 }
 
 test "the sea fills the bottom of the window" with test_tabs {
@@ -238,9 +239,8 @@ test "however small the screen, a dialog opens with its heading and buttons in v
   tab.press("p")
   expect_dialog_in_view(tab, height)
   tab.press("r")
-  tab.set_frame_rate(4)
-  tab.key_down("space")
-  expect becomes_true(90s, () => tab.is_visible(css(".result")))
+  set_off(tab, window: (width, height))
+  wait_for_result(tab)
   expect_dialog_in_view(tab, height)
   goal = tab.bounding_box(css(".result p"))
   expect goal.y + goal.height <= tab.bounding_box(css(".result footer")).y

@@ -1,12 +1,7 @@
 import test_tabs { BrowserTab, becomes_true, css, role, wait }
-import ./helpers { hold_space, open_game, shown }
+import ./helpers { hold_space, is_pulling, open_game, set_off, shown }
 
 with test_tabs
-
-fn is_pulling(tab: BrowserTab) -> Bool {
-  wait(200ms)
-  shown(tab, "#advice") == "Pulling"
-}
 
 test "the space bar pulls for as long as it's held" {
   set_time_limit(2m)
@@ -142,10 +137,8 @@ test "every key acts once however long it's held, before a crossing, during one 
 test "no key that's held as the result appears does anything to it" {
   set_time_limit(3m)
   tab = open_game()
-  tab.resize(360, 640)
-  tab.set_frame_rate(4)
   tab.key_down("r")
-  tab.key_down("space")
+  set_off(tab)
   expect becomes_true(90s, () => not tab.is_visible(css(".tug")))
   for key in ["enter", "escape", "p", "m"] { tab.key_down(key) }
 

@@ -1,50 +1,41 @@
 // Pressing buttons with one finger while another is down.
-import test_tabs { BrowserTab, becomes_true, css, role, wait }
-import ./helpers { cross_without_steering, hold_space, open_game, open_tour, shown, wait_for_clock }
+import test_tabs { BrowserTab, css, role, wait }
+import ./helpers {
+  cross_without_steering, figures, hold_space, open_game, open_tour, set_off, shown, touch_middle,
+  wait_for_clock, wait_for_result,
+}
 
 with test_tabs
 
-// Puts the first finger down on the first moored tick of Morning Dip.
-fn set_off_holding(selector: Str) -> BrowserTab {
-  tab = open_game(has_touch_screen: true)
-  tab.resize(390, 800)
-  tab.set_frame_rate(4)
-  touch_middle(tab, css(selector), 1)
-  tab
-}
-
-fn touch_middle(tab: BrowserTab, target: Str, finger: Int) {
-  box = tab.bounding_box(target)
-  tab.finger_down(target, box.width / 2.0, box.height / 2.0, finger: finger)
-}
+const phone = (390, 800)
 
 fn second_tap(tab: BrowserTab, target: Str) {
   touch_middle(tab, target, 2)
   tab.finger_up(finger: 2)
 }
 
-fn figures(tab: BrowserTab) -> Text { shown(tab, "#time, #to-go, #remaining, #advice") }
-
 test "a second finger pauses and rewinds, and the first holds on to the beach with no new tug" {
   set_time_limit(4m)
-  tab = set_off_holding(each(".tug button", "#bay"))
+  tab = open_game(has_touch_screen: true)
+  set_off(tab, finger_on: css(each(".tug button", "#bay")), window: phone)
   wait(6500ms)
   second_tap(tab, "Pause")
   wait(1s)
   expect tab.is_visible(role(:dialog, "Paused"))
-  expect figures(tab) == "6.5 s | 111 m | 500 | Pulling"
+  expect figures(tab) == "6.5 s | 111 m | 500 | 0" and shown(tab, "#advice") == "Pulling"
   second_tap(tab, "Rewind 5 seconds")
-  expect figures(tab) == "1.5 s | 136 m | 500 | Pulling"
+  expect figures(tab) == "1.5 s | 136 m | 500 | 0" and shown(tab, "#advice") == "Pulling"
   wait_for_clock(tab, "3.5 s")
-  expect figures(tab) == "3.5 s | 126 m | 500 | Pulling"
-  expect becomes_true(90s, () => tab.is_visible(css(".result")))
+  expect figures(tab) == "3.5 s | 126 m | 500 | 0" and shown(tab, "#advice") == "Pulling"
+  wait_for_result(tab)
   expect shown(tab, ".sum > div")
     == "Across in 46.7 s 866 | 433 cups left, 67 spilled 866 | Score 1,732"
 }
 
 test "a second finger mutes, unmutes and starts over, and a lone finger mutes once" {
   set_time_limit(2m)
-  tab = set_off_holding(".tug button")
+  tab = open_game(has_touch_screen: true)
+  set_off(tab, finger_on: css(".tug button"), window: phone)
   for (label, next_label) in [("Mute", "Unmute"), ("Unmute", "Mute")] {
     second_tap(tab, label)
     wait(500ms)
@@ -60,7 +51,7 @@ test "a second finger mutes, unmutes and starts over, and a lone finger mutes on
   expect tab.is_visible("Unmute") and tab.is_visible(css("h1"))
   touch_middle(tab, css("#bay"), 1)
   wait(1s)
-  expect figures(tab) == "1.0 s | 137 m | 500 | Pulling"
+  expect figures(tab) == "1.0 s | 137 m | 500 | 0" and shown(tab, "#advice") == "Pulling"
 }
 
 type Screen = moored | under_way | paused
@@ -111,7 +102,8 @@ test "a tap on any button does just what a click does, whatever another finger i
 
 test "a second finger that slides off a button, or is interrupted, presses nothing" {
   set_time_limit(2m)
-  tab = set_off_holding("#bay")
+  tab = open_game(has_touch_screen: true)
+  set_off(tab, finger_on: css("#bay"), window: phone)
   wait(500ms)
   touch_middle(tab, "Start over", 2)
   tab.finger_move("Pause", 20.0, 20.0, finger: 2)

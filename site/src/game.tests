@@ -1,5 +1,5 @@
 import test_tabs { css, open_tab, role, wait }
-import ./helpers { cross_without_steering, hold_space, open_game, shown }
+import ./helpers { cross_without_steering, figures, hold_space, open_game, shown }
 import ./rules/kite { Line }
 import ./rules/voyage { Cue }
 
@@ -25,7 +25,7 @@ test "the page shows what the rules give for the same tugs, at any frame rate" {
 
     seconds = (F64(model.ticks) / 60.0).to_fixed(1)
     meters = (195.0 - model.tub.position.y).ceil()
-    expect shown(tab, ".figures dd")
+    expect figures(tab)
       == "{seconds} s | {meters} m | {model.bath.remaining} | {model.bath.spilled}"
     expect shown(tab, "#advice") == match model.cue() {
       :ready => "Safe to tug"

@@ -1,5 +1,5 @@
 import json
-import test_tabs { BrowserTab, TestColor, becomes_true, css, open_blank_tab, wait }
+import test_tabs { BrowserTab, TestColor, becomes_true, css, open_blank_tab, role, wait }
 import ./rules/courses { Course }
 import ./rules/logbook { Entry, Logbook }
 import ./rules/sailing { held_through }
@@ -23,6 +23,16 @@ pub fn open_game(ticks_waited: Int = 0, has_touch_screen: Bool = false) -> Brows
 
 pub fn shown(tab: BrowserTab, selector: Str) -> Text { tab.texts(css(selector)).join(" | ") }
 
+// The time, the way to go, the cups that are left and the cups that were spilled.
+pub fn figures(tab: BrowserTab) -> Text { shown(tab, ".figures dd") }
+
+// Whether the line is tight two frames from now, at the rate that `open_game` sets.
+pub fn is_pulling(tab: BrowserTab) -> Bool {
+  wait(200ms)
+  expect not tab.is_visible(role(:dialog))
+  shown(tab, "#advice") == "Pulling"
+}
+
 // A point in the window, as a target and a place in it. Only an open dialog can be aimed at.
 pub fn place_in_window(tab: BrowserTab, x: F64, y: F64) -> (Text, F64, F64) {
   front = if tab.is_visible(css("dialog")) { css("dialog") } else { css("main") }
@@ -36,23 +46,38 @@ pub fn hold_space(tab: BrowserTab, time: Duration) {
   tab.key_up("space")
 }
 
+pub fn touch_middle(tab: BrowserTab, target: Str, finger: Int) {
+  box = tab.bounding_box(target)
+  tab.finger_down(target, box.width / 2.0, box.height / 2.0, finger: finger)
+}
+
+// Takes hold with Space, or else with the first finger, and goes on holding. A whole crossing is
+// quicker to paint in a small window at four frames a second, so it changes to those.
+pub fn set_off(tab: BrowserTab, finger_on: Str? = none, window: (Int, Int) = (360, 640)) {
+  tab.resize(window.0, window.1)
+  tab.set_frame_rate(4)
+  if finger_on is some(target) { touch_middle(tab, target, 1) } else { tab.key_down("space") }
+}
+
 // This looks at every frame, which `becomes_true` doesn't.
 pub fn wait_for_clock(tab: BrowserTab, time: Str) {
-  for _ in 0..100 {
+  for _ in 0..250 {
     if shown(tab, "#time") == time { break }
 
-    wait(250ms)
+    wait(100ms)
   }
 
   expect shown(tab, "#time") == time
 }
 
-// Holds the line from the start until the result shows. A small window is quicker to paint.
-pub fn cross_without_steering(tab: BrowserTab) {
-  tab.resize(360, 640)
-  tab.set_frame_rate(4)
-  tab.key_down("space")
+pub fn wait_for_result(tab: BrowserTab) {
   expect becomes_true(90s, () => tab.is_visible(css(".result")))
+}
+
+// Holds the line from now until the result shows.
+pub fn cross_without_steering(tab: BrowserTab) {
+  set_off(tab)
+  wait_for_result(tab)
   tab.key_repeat("space")
   tab.key_up("space")
 }

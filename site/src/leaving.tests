@@ -3,7 +3,7 @@ import json
 import test_tabs { BrowserTab, becomes_true, css, role, wait }
 import ./helpers {
   choose_tour, cross_without_steering, hold_space, on_leg_1, on_leg_2, open_game, open_tour,
-  save_best, save_best_tour, shown, standing,
+  save_best, save_best_tour, set_off, shown, standing,
 }
 import ./rules/sailing { held_through, tapped_through }
 
@@ -86,10 +86,7 @@ test "a spill in another tab moors this one, with the cups that are left" {
 test "when two tabs sail a leg at once, only one goes on, and the leg counts once" {
   set_time_limit(5m)
   tabs = [open_tour(1), open_tour(1)]
-  for tab in tabs {
-    tab.set_frame_rate(4)
-    tab.key_down("space")
-  }
+  for tab in tabs { set_off(tab) }
 
   wait(1s)
   expect tabs.all(tab => tab.is_visible(css("#time")))

@@ -1,27 +1,13 @@
 // Rewinding a crossing on the page.
-import test_tabs { BrowserTab, becomes_true, css, role, wait }
+import test_tabs { BrowserTab, css, role, wait }
 import ./helpers {
-  Spot, hold_space, open_game, open_tour, place_in_window, save_best_tour, save_tour, saved_best,
-  shown, spot_at, standing, wait_for_clock,
+  Spot, figures, open_game, open_tour, save_best_tour, save_tour, saved_best, set_off, shown,
+  spot_at, standing, wait_for_clock, wait_for_result,
 }
 import ./rules/sailing { replayed }
 import ./rules/score { clock_text }
 
 with test_tabs
-
-// Tugs on the first moored tick of Morning Dip, and goes on holding.
-fn set_off(tab: BrowserTab) {
-  tab.resize(360, 640)
-  tab.set_frame_rate(4)
-  tab.press("r")
-  tab.key_down("space")
-}
-
-fn figures(tab: BrowserTab) -> Text { shown(tab, ".figures dd") }
-
-fn wait_for_result(tab: BrowserTab) {
-  expect becomes_true(90s, () => tab.is_visible(css(".result")))
-}
 
 fn expect_z_to_do_nothing(tab: BrowserTab) {
   before = tab.screen()
@@ -64,6 +50,7 @@ test "Z needs more than five seconds and works once, and starting over brings an
   expect_z_to_do_nothing(tab)
   expect_no_offer(tab)
   tab.key_up("space")
+  tab.press("r")
   set_off(tab)
   wait(18s)
   tab.press("z")
@@ -102,6 +89,7 @@ test "a tour's leg rewinds, and counts once with the score that it would have ha
   set_off(tab)
   wait_for_result(tab)
   tab.key_up("space")
+  tab.press("r")
   set_off(tab)
   wait(9s)
   expect figures(tab) == "9.0 s | 141 m | 433 | 67"
@@ -174,8 +162,7 @@ test "the pause dialog rewinds a crossing, which becomes the best, and races as 
   ashore = replayed(:morning, saved_best(tab, :morning).recording, ticks: 1890)
   expect ashore.stage == :arrived and clock_text(ashore.ticks) == "31.4 s"
   expect ashore.bath.remaining == 425
-  set_off(tab)
-  tab.resize(800, 800)
+  set_off(tab, window: (800, 800))
   wait(14s)
   expect spot_on_best_path(tab, 840) == :ghost
   tab.press("z")
@@ -205,168 +192,6 @@ test "Z rewinds from the pause dialog too, and so does a key on its button, howe
   expect not tab.is_visible(role(:dialog)) and shown(tab, "#time") == "1.0 s"
   wait_for_clock(tab, "1.5 s")
   expect shown(tab, "#advice") != "Pulling"
-}
-
-type Hand = space_bar | mouse | finger
-
-fn take_hold(tab: BrowserTab, hand: Hand) {
-  (front, x, y) = place_in_window(tab, 5.0, 300.0)
-  press_at(tab, hand, front, x, y)
-}
-
-fn press_at(tab: BrowserTab, hand: Hand, target: Str, x: F64, y: F64) {
-  match hand {
-    :space_bar => tab.key_down("space")
-    :mouse => {
-      tab.point_at(target, x, y)
-      tab.pointer_down()
-    }
-    :finger => tab.finger_down(target, x, y)
-  }
-}
-
-fn slide(tab: BrowserTab, hand: Hand, to_x: F64, to_y: F64) {
-  (front, x, y) = place_in_window(tab, to_x, to_y)
-  match hand {
-    :space_bar => tab.key_repeat("space")
-    :mouse => tab.point_at(front, x, y)
-    :finger => tab.finger_move(front, x, y)
-  }
-}
-
-fn let_go(tab: BrowserTab, hand: Hand) {
-  match hand {
-    :space_bar => tab.key_up("space")
-    :mouse => tab.pointer_up()
-    :finger => tab.finger_up()
-  }
-}
-
-fn is_pulling(tab: BrowserTab) -> Bool {
-  wait(500ms)
-  expect not tab.is_visible(role(:dialog))
-  shown(tab, "#advice") == "Pulling"
-}
-
-test "after a pause and a rewind, the line is tight exactly if it's still being held" {
-  set_time_limit(5m)
-  (hand, holds_on) = (each(Hand.all), each(true, false))
-  tab = open_game()
-  tab.resize(800, 480)
-  tab.set_frame_rate(4)
-  take_hold(tab, hand)
-  wait(6s)
-  tab.press("p")
-  wait(500ms)
-  if not holds_on { let_go(tab, hand) }
-
-  expect tab.is_visible("Rewind 5 seconds")
-  tab.press("z")
-  expect is_pulling(tab) == holds_on
-  if holds_on { let_go(tab, hand) }
-
-  expect not is_pulling(tab)
-}
-
-test "Space that's pressed while paused holds the line after a rewind, but not after going on" {
-  set_time_limit(2m)
-  key = each("z", "p")
-  tab = open_game()
-  set_off(tab)
-  wait(6s)
-  tab.key_up("space")
-  tab.click("Pause")
-  tab.key_down("space")
-  tab.press(key)
-  expect is_pulling(tab) == (key == "z")
-  tab.key_up("space")
-  expect not is_pulling(tab)
-}
-
-// Holds Space for 6.5 seconds, lets go and pauses.
-fn open_paused() -> BrowserTab {
-  tab = open_game()
-  set_off(tab)
-  wait(6500ms)
-  tab.key_up("space")
-  tab.resize(800, 480)
-  tab.press("p")
-  tab
-}
-
-test "a mouse that's pressed beside the pause dialog holds the line after Z, but not one on its text" {
-  set_time_limit(2m)
-  is_beside = each(true, false)
-  tab = open_paused()
-  if is_beside { tab.point_at(css("dialog"), -100.0, 200.0) } else { tab.hover(css("dialog h2")) }
-
-  tab.pointer_down()
-  tab.press("z")
-  wait_for_clock(tab, "3.5 s")
-  expect figures(tab)
-    == if is_beside { "3.5 s | 126 m | 500 | 0" } else { "3.5 s | 134 m | 500 | 0" }
-  expect is_pulling(tab) == is_beside
-  tab.pointer_up()
-  expect not is_pulling(tab)
-}
-
-test "whatever takes hold, before a pause or in it, holds after a rewind until it lets go anywhere" {
-  set_time_limit(3m)
-  (hand, is_before, slides_in_pause) = (each(Hand.all), each(true, false), each(true, false))
-  tab = open_game()
-  set_off(tab)
-  wait(6s)
-  tab.key_up("space")
-  tab.resize(800, 480)
-  if is_before { take_hold(tab, hand) }
-
-  tab.press("p")
-  if not is_before { take_hold(tab, hand) }
-  if slides_in_pause { slide(tab, hand, 10.0, 150.0) }
-
-  tab.press("z")
-  slide(tab, hand, 10.0, 400.0)
-  expect is_pulling(tab)
-
-  // This is on Pause, which mustn't take it for a press.
-  slide(tab, hand, 770.0, 30.0)
-  expect is_pulling(tab)
-  let_go(tab, hand)
-  expect not is_pulling(tab)
-}
-
-test "a press anywhere on the pause dialog itself holds nothing" {
-  set_time_limit(2m)
-  (hand, (x, y)) = (each(Hand.mouse, Hand.finger), each((4.0, 200.0), (200.0, 4.0), (200.0, 150.0)))
-  tab = open_paused()
-  press_at(tab, hand, css("dialog"), x, y)
-  tab.press("z")
-  expect not is_pulling(tab)
-}
-
-test "a press beside the pause dialog is no tug if it's a whole click, or if P ends the pause" {
-  set_time_limit(2m)
-  (hand, is_whole) = (each(Hand.mouse, Hand.finger), each(true, false))
-  tab = open_paused()
-  take_hold(tab, hand)
-  expect tab.is_visible(role(:dialog))
-  if is_whole { let_go(tab, hand) } else { tab.press("p") }
-
-  expect not is_pulling(tab)
-  wait_for_clock(tab, "8.5 s")
-  expect shown(tab, "#spilled") == "0"
-}
-
-test "a finger beside the pause dialog holds while another rewinds, until it's interrupted" {
-  set_time_limit(2m)
-  tab = open_paused()
-  take_hold(tab, :finger)
-  tab.finger_down("Rewind 5 seconds", 50.0, 20.0, finger: 2)
-  tab.finger_up(finger: 2)
-  wait_for_clock(tab, "3.5 s")
-  expect figures(tab) == "3.5 s | 126 m | 500 | 0"
-  tab.cancel_touch()
-  expect not is_pulling(tab)
 }
 
 test "a tap that's over by the time of a rewind is no tug" {

@@ -1,5 +1,5 @@
 import test_tabs { css, role, wait }
-import ./helpers { hold_space, open_game, shown }
+import ./helpers { figures, hold_space, open_game, shown }
 
 with test_tabs
 
@@ -46,7 +46,7 @@ test "starting over refills the bath, and a key that's still down doesn't set of
   expect tab.is_visible(css("h1"))
   tab.key_up("space")
   hold_space(tab, 100ms)
-  expect shown(tab, ".figures dd") == "0.1 s | 140 m | 500 | 0"
+  expect figures(tab) == "0.1 s | 140 m | 500 | 0"
 }
 
 test "Space pulls the line even if a toolbar button has the focus" {

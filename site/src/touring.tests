@@ -1,8 +1,8 @@
 // Sailing the Grand Tour's legs on the page.
 import test_tabs { css, role, wait }
 import ./helpers {
-  choose_tour, cross_without_steering, hold_space, on_leg_1, on_leg_2, open_game, open_tour,
-  save_best, save_best_tour, save_tour, shown, standing,
+  choose_tour, cross_without_steering, figures, hold_space, on_leg_1, on_leg_2, open_game,
+  open_tour, save_best, save_best_tour, save_tour, shown, standing,
 }
 
 with test_tabs
@@ -71,7 +71,7 @@ test "starting over on the first leg begins a new tour" {
   tab.click("Start over")
   expect standing(tab) == on_leg_1
   hold_space(tab, 100ms)
-  expect shown(tab, ".figures dd") == "0.1 s | 140 m | 500 | 0"
+  expect figures(tab) == "0.1 s | 140 m | 500 | 0"
 }
 
 test "a single crossing between legs has a full bath, and leaves the tour alone" {

@@ -1,6 +1,6 @@
 // Fingers can't zoom the page. A test's zoom ends with its last finger, so these keep them down.
 import test_tabs { BoundingBox, BrowserTab, css, role, wait }
-import ./helpers { cross_without_steering, hold_space, open_tour, place_in_window, shown }
+import ./helpers { cross_without_steering, figures, hold_space, open_tour, place_in_window }
 
 with test_tabs
 
@@ -33,7 +33,7 @@ test "after fingers are spread on the help, the leg goes on with the whole game 
   tab.resize(390, 700)
   hold_space(tab, 3s)
   tab.tap("Pause")
-  expect shown(tab, ".figures dd") == "3.0 s | 163 m | 433 | 67"
+  expect figures(tab) == "3.0 s | 163 m | 433 | 67"
   spread_fingers(tab, 195.0, tab.bounding_box(css("dialog footer")).y - 30.0)
   tab.press("p")
   expect_game_in_view(tab)

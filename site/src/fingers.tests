@@ -1,8 +1,8 @@
 // Pressing buttons with one finger while another is down.
 import test_tabs { BrowserTab, css, role, wait }
 import ./helpers {
-  cross_without_steering, figures, hold_space, open_game, open_tour, set_off, shown, touch_middle,
-  wait_for_clock, wait_for_result,
+  Screen, cross_without_steering, figures, go_to, open_game, open_tour, set_off, shown,
+  touch_middle, wait_for_clock, wait_for_result,
 }
 
 with test_tabs
@@ -54,17 +54,16 @@ test "a second finger mutes, unmutes and starts over, and a lone finger mutes on
   expect figures(tab) == "1.0 s | 137 m | 500 | 0" and shown(tab, "#advice") == "Pulling"
 }
 
-type Screen = moored | under_way | paused
 type OtherFinger = absent | held | lifted_first | landed_later
 
-// Starts afresh on this screen, and returns its buttons.
-fn go_to(tab: BrowserTab, screen: Screen) -> List<Text> {
+// Undoes whatever a button did.
+fn start_afresh(tab: BrowserTab, screen: Screen) {
   tab.store(:local, "bathtub-muted", none)
-  tab.press("r")
-  if screen != :moored { hold_space(tab, 5500ms) }
-  if screen == :paused { tab.press("p") }
+  go_to(tab, screen)
+}
 
-  buttons = if screen == :paused { "dialog button" } else { ".toolbar button" }
+fn buttons_in_reach(tab: BrowserTab) -> List<Text> {
+  buttons = if tab.is_visible(css("dialog")) { "dialog button" } else { ".toolbar button" }
   List.filled_by(tab.count(css(buttons)), i => css("{buttons}:nth-of-type({i + 1})"))
 }
 
@@ -87,16 +86,16 @@ fn outcome(tab: BrowserTab, other: OtherFinger, press: fn(), lift: fn()) -> Text
 
 test "a tap on any button does just what a click does, whatever another finger is doing" {
   set_time_limit(4m)
-  (screen, other) = (each(Screen.all), each(OtherFinger.all))
+  (screen, other) = (each(Screen.moored, Screen.under_way, Screen.paused), each(OtherFinger.all))
   tab = open_game(has_touch_screen: true)
   tab.resize(320, 480)
-  tab.set_frame_rate(4)
-  for button in go_to(tab, screen) {
+  go_to(tab, screen)
+  for button in buttons_in_reach(tab) {
     clicked = outcome(tab, other, () => {}, () => tab.click(button))
-    _ = go_to(tab, screen)
+    start_afresh(tab, screen)
     tapped = outcome(tab, other, () => touch_middle(tab, button, 2), () => tab.finger_up(finger: 2))
     expect tapped == clicked
-    _ = go_to(tab, screen)
+    start_afresh(tab, screen)
   }
 }
 

@@ -82,6 +82,23 @@ pub fn cross_without_steering(tab: BrowserTab) {
   tab.key_up("space")
 }
 
+pub type Screen = moored | help | new_tour | under_way | paused | result
+
+// Starts over, and goes to this screen. Only a tour that has begun has `new_tour`. A crossing that's
+// under way or paused has gone far enough to be rewound.
+pub fn go_to(tab: BrowserTab, screen: Screen) {
+  tab.set_frame_rate(4)
+  tab.press("r")
+  if screen is :under_way | :paused { hold_space(tab, 5500ms) }
+
+  match screen {
+    :moored | :under_way => {}
+    :help | :paused => tab.press("p")
+    :new_tour => tab.click("New tour")
+    :result => cross_without_steering(tab)
+  }
+}
+
 // Saves a best for the first course as another tab would. It's worth 1,200 points and its cups, and
 // its tub sets off straight downwind and never lets go.
 pub fn save_best(tab: BrowserTab, cups: Int) {

@@ -1,6 +1,8 @@
 // Fingers can't zoom the page. A test's zoom ends with its last finger, so these keep them down.
 import test_tabs { BoundingBox, BrowserTab, css, role, wait }
-import ./helpers { cross_without_steering, figures, hold_space, open_tour, place_in_window }
+import ./helpers {
+  Screen, cross_without_steering, figures, go_to, hold_space, open_tour, place_in_window,
+}
 
 with test_tabs
 
@@ -51,25 +53,11 @@ test "after fingers are spread on a leg's result, the next leg has the whole gam
   expect_game_in_view(tab)
 }
 
-type Screen = moored | help | new_tour | under_way | paused | result
-
-fn open_screen(screen: Screen) -> BrowserTab {
-  tab = open_tour(if screen == :result { 4 } else { 1 }, has_touch_screen: true)
-  if screen is :under_way | :paused { hold_space(tab, 200ms) }
-
-  match screen {
-    :moored | :under_way => {}
-    :help | :paused => tab.press("p")
-    :new_tour => tab.click("New tour")
-    :result => cross_without_steering(tab)
-  }
-
-  tab
-}
-
 test "on every screen, spreading two fingers anywhere leaves the bay just filling the window" {
   set_time_limit(5m)
-  tab = open_screen(each(Screen.all))
+  screen = each(Screen.all)
+  tab = open_tour(if screen == :result { 4 } else { 1 }, has_touch_screen: true)
+  go_to(tab, screen)
   tab.resize(480, 480)
   for x in [60.0, 240.0, 420.0] {
     for y in [8.0, 40.0, 140.0, 240.0, 340.0, 440.0] {
@@ -83,7 +71,8 @@ test "on every screen, spreading two fingers anywhere leaves the bay just fillin
 
 test "one finger still scrolls the help" {
   set_time_limit(2m)
-  tab = open_screen(:help)
+  tab = open_tour(1, has_touch_screen: true)
+  go_to(tab, :help)
   heading = tab.bounding_box(css("dialog h2"))
   tab.finger_down(css("dialog"), 150.0, 400.0)
   tab.finger_move(css("dialog"), 150.0, 200.0)

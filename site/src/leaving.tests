@@ -187,3 +187,25 @@ test "an invalid saved tour is ignored, and costs no best" {
   tab.reload()
   expect standing(tab) == on_leg_2(433)
 }
+
+test "a damaged best tour is ignored, and costs neither the unfinished tour nor a course's best" {
+  set_time_limit(8m)
+  tab = open_game()
+  cross_without_steering(tab)
+  tab.press("r")
+  choose_tour(tab)
+  for _ in 0..5 {
+    cross_without_steering(tab)
+    tab.press("r")
+  }
+
+  expect shown(tab, ".best").starts_with("Best 7,262.")
+  cross_without_steering(tab)
+  best = tab.stored(:local, "bathtub-best-tour") else panic("the best tour wasn't saved")
+  tab.store(:local, "bathtub-best-tour", best.replace(`"ticks":2802`, `"ticks":2700`))
+  tab.reload()
+  expect standing(tab) == on_leg_2(433)
+  expect shown(tab, ".best") == "Reach the last beach to win a duck."
+  tab.click(role(:tab, "1 Morning Dip 1 of 3 ducks"))
+  expect shown(tab, ".best") == "Best 1,732. Score 1,900 for a second duck."
+}

@@ -160,3 +160,18 @@ test "a finger beside the pause dialog holds while another rewinds, until it's i
   tab.cancel_touch()
   expect not is_pulling(tab)
 }
+
+test "a key that was made to let go by going on from a pause doesn't hold until it's pressed again" {
+  set_time_limit(2m)
+  tab = open_game()
+  set_off(tab)
+  wait(6500ms)
+  tab.set_frame_rate(10)
+  for key in ["p", "p", "z"] { tab.press(key) }
+
+  wait_for_clock(tab, "3.5 s")
+  expect figures(tab) == "3.5 s | 134 m | 500 | 0" and not is_pulling(tab)
+  tab.key_up("space")
+  tab.key_down("space")
+  expect is_pulling(tab)
+}

@@ -1,6 +1,7 @@
 import test_tabs { BrowserTab, css, wait }
 import ./helpers {
-  cross_without_steering, hold_space, open_game, save_best, saved_best, shown, spot_at,
+  cross_without_steering, hold_space, on_leg_2, open_game, save_best, saved_best, shown, spot_at,
+  standing,
 }
 import ./rules/replay { Recording }
 import ./rules/sailing { replayed }
@@ -97,6 +98,30 @@ test "beside a damaged best, another outlasts the next save, and its tub still r
   wait(20s)
   place = replayed(:narrows, Recording { changes: [0] }, ticks: 1200).tub.position
   expect spot_at(tab, :narrows, place.x, place.y) == :ghost
+}
+
+// What the page saved for holding through each leg of a tour. Browsers hold text like this, so it's
+// spelled out, and doesn't follow the types.
+const saved_legs: List<Text> = [
+  `{"score":{"ticks":2802,"cups":433},"recording":{"kite_ticks":0,"changes":[0],"cups":500}}`,
+  `{"score":{"ticks":2476,"cups":349},"recording":{"kite_ticks":0,"changes":[0],"cups":433}}`,
+  `{"score":{"ticks":3093,"cups":294},"recording":{"kite_ticks":0,"changes":[0],"cups":349}}`,
+  `{"score":{"ticks":2776,"cups":227},"recording":{"kite_ticks":0,"changes":[0],"cups":294}}`,
+  `{"score":{"ticks":3258,"cups":227},"recording":{"kite_ticks":0,"changes":[0],"cups":227}}`,
+]
+
+test "bests and tours that an earlier version saved still open" {
+  set_time_limit(2m)
+  tab = open_game()
+  tab.store(:local, "bathtub-logbook", two_bests)
+  tab.store(:local, "bathtub-tour", `{"legs":[` + saved_legs[0] + `],"cups":420}`)
+  finished = `{"tour":{"legs":[` + saved_legs.join(",") + `],"cups":227}}`
+  tab.store(:local, "bathtub-best-tour", finished)
+  tab.reload()
+  expect standing(tab) == on_leg_2(420)
+  expect shown(tab, ".best") == "Best 7,262. Score 8,400 for a second duck."
+  expect best_of(tab, :morning) == ("Best 1,732. Score 1,900 for a second duck.", 1)
+  expect best_of(tab, :narrows) == ("Best 1,708. Score 1,800 for a second duck.", 1)
 }
 
 test "muting outlasts a reload" {

@@ -1,5 +1,5 @@
 import test_tabs { css, role, wait }
-import ./helpers { figures, hold_space, open_game, shown }
+import ./helpers { cross_without_steering, figures, hold_space, open_game, shown }
 
 with test_tabs
 
@@ -117,4 +117,18 @@ test "on a phone that's on its side, the help opens at its start" {
   tab.click("How to play")
   wait(500ms)
   expect tab.bounding_box(css("dialog h2")).y >= tab.bounding_box(role(:dialog)).y
+}
+
+test "M mutes and leaves the help open, and the kite waits until the help is closed" {
+  set_time_limit(3m)
+  tab = open_game()
+  tab.press("p")
+  wait(1s)
+  tab.press("m")
+  expect tab.is_visible(role(:dialog, "How to play"))
+  expect tab.stored(:local, "bathtub-muted") == "true"
+  tab.press("p")
+  expect tab.is_visible("Unmute")
+  cross_without_steering(tab)
+  expect shown(tab, ".sum > :last-child") == "Score 1,732"
 }

@@ -98,6 +98,18 @@ test "the last course leads to the tour" {
   expect shown(tab, "h2") == "Grand Tour" and standing(tab) == on_leg_1
 }
 
+test "the last course leads to a tour that has begun, where it stood" {
+  set_time_limit(4m)
+  tab = open_tour(0)
+  cross_without_steering(tab)
+  tab.click("Next leg")
+  tab.click(role(:tab, "5 Midnight Soak 0 of 3 ducks"))
+  cross_without_steering(tab)
+  expect shown(tab, ".sum > :last-child") == "Score 1,468"
+  tab.click("Next crossing")
+  expect standing(tab) == on_leg_2(433)
+}
+
 test "a whole tour lists its legs, wins a duck and is the best, and no course gains by it" {
   set_time_limit(8m)
   tab = open_tour(0)

@@ -84,8 +84,8 @@ pub fn cross_without_steering(tab: BrowserTab) {
 
 pub type Screen = moored | help | new_tour | under_way | paused | result
 
-// Starts over, and goes to this screen. Only a tour that has begun has `new_tour`. A crossing that's
-// under way or paused has gone far enough to be rewound.
+// Starts over, and goes to this screen. Only a tour that has begun has `new_tour`. A crossing
+// that's under way or paused has gone far enough to be rewound.
 pub fn go_to(tab: BrowserTab, screen: Screen) {
   tab.set_frame_rate(4)
   tab.press("r")

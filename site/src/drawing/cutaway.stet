@@ -84,7 +84,10 @@ fn draw_slop(brush: Brush, slop: Slop) {
 type Mood = content | alarmed | cold
 
 fn mood(voyage: Voyage, latest: Slop?) -> Mood {
-  if voyage.bath.would_spill(0) or (latest is some(slop) and slop.age < 1.0) { return :alarmed }
+  if voyage.bath.spills_if_left_alone() or (latest is some(slop) and slop.age < 1.0) {
+    return :alarmed
+  }
+
   if warmth(voyage.ticks) == 0.0 { :cold } else { :content }
 }
 

@@ -159,7 +159,7 @@ pub spec fn Bath.tops_rim_within(self, ticks: Int) -> Bool {
 
 // Whether any water would go overboard in the swing that follows a tug of this strength. Later
 // swings are smaller.
-pub fn Bath.would_spill(self, strength: Strength) -> Bool {
+pub fn Bath.spills_if_tugged(self, strength: Strength) -> Bool {
   claim result == @tugged(strength).tops_rim_within(ticks_per_rock)
 
   var trial = copy self
@@ -174,3 +174,5 @@ pub fn Bath.would_spill(self, strength: Strength) -> Bool {
 
   false
 }
+
+pub fn Bath.spills_if_left_alone(self) -> Bool { @spills_if_tugged(0) }

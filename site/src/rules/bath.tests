@@ -61,7 +61,7 @@ test "the forecast of a spill comes true" (push: Flow, ticks: u8, strength: Stre
   var bath = Bath()
   bath.jolt(push)
   leave(edit bath, ticks)
-  (forecast, before) = (bath.would_spill(strength), bath.spilled)
+  (forecast, before) = (bath.spills_if_tugged(strength), bath.spilled)
   bath.tug(strength)
   leave(edit bath, 600)
   expect forecast == (bath.spilled > before)

@@ -1,6 +1,8 @@
 // Turns the keys and fingers that are down into the state of the line.
 import ./kite { Line }
 
+part proved/letting_go_slackens
+
 pub type Holder = space_bar | enter_key | pointer(Int)
 
 pub type Grip { holders: Set<Holder> = Set(), has_unplayed_press: Bool = false }
@@ -47,13 +49,4 @@ pub fn Grip.next_line(edit self) -> Line {
   is_held = @has_unplayed_press or not @holders.is_empty()
   @has_unplayed_press = false
   if is_held { :taut } else { :slack }
-}
-
-// The line can't stick. Once the only holder lets go, it's slack by the second tick.
-pub fn letting_go_slackens(take grip: Grip, holder: Holder) -> Bool {
-  claim if every other in old grip.holders { other == holder } { result }
-
-  grip.release(holder)
-  _ = grip.next_line()
-  grip.next_line() == :slack
 }

@@ -1,9 +1,12 @@
 // Ways for tests to sail a crossing or a tour, with no page.
+import ./bay { Bay }
 import ./courses { Course }
 import ./kite { Line }
 import ./replay { Recording, Replay }
 import ./tour { Tour }
 import ./voyage { Voyage }
+
+pub const open_water = Bay { length: 60.0, ticks_per_eight: 240, islands: [] }
 
 pub fn hold(edit voyage: Voyage, line: Line, ticks: Int) {
   for _ in 0..ticks { _ = voyage.advance(line) }

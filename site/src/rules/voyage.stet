@@ -5,6 +5,8 @@ import ./kite { Kite, Line, Strength }
 import ./score { Score, Ticks }
 import ./tub { Tub }
 
+part cue, proved/cue_comes_true
+
 // A bump at one meter per second jolts the bath by this much.
 const flow_per_impact = 3200.0
 
@@ -58,139 +60,6 @@ pub fn Voyage.score(self) -> Score {
 
 pub fn Voyage.meters_to_go(self) -> Int {
   (@bay.length - @tub.position.y).ceil().to_int_clamped(low: 0)
-}
-
-// What the player is told about tugging now. It's risky if water would go overboard, and too late
-// if it will whatever they do.
-pub type Cue = ready | risky | too_late | pulling
-
-pub fn Cue.is_warning(self) -> Bool { self is :risky | :too_late }
-
-pub fn Voyage.cue(self) -> Cue {
-  claim (result == :pulling) == (@line == :taut)
-
-  // Even by a shore or the finish, nobody is told to wait unless some tug would spill.
-  claim if result == :risky {
-    any held in 1..=ticks_promised { @spills_within(ticks_promised, held) }
-  }
-
-  // Nor is a tug called safe unless some length of hold would stay dry.
-  claim if result == :ready {
-    any held in 1..=ticks_promised { not @spills_within(ticks_promised, held) }
-  }
-
-  // It's too late exactly when waiting would spill, and so would a hold of every length.
-  claim (result == :too_late)
-    == (@line == :slack
-      and @spills_within(ticks_promised, 0)
-      and every held in 1..=ticks_promised { @spills_within(ticks_promised, held) })
-
-  // Steering is the player's job, so there's no warning of a crash that can still be avoided.
-  spec is_tug_harmless = not @bath.tugged(@kite().pull(:taut)).tops_rim_within(ticks_promised)
-  claim if result.is_warning() and is_tug_harmless {
-    every held in 1..=ticks_promised { @spills_within(ticks_promised, held) }
-  }
-
-  if @line == :taut { return :pulling }
-
-  // Whether the tub bumps can depend on how long the line is held, which isn't known yet. So the
-  // water's own forecast stands, unless it would be wrong for a hold of every length.
-  looks_dry = not @bath.would_spill(@kite().pull(:taut))
-  is_safe = if looks_dry { @has_tug_that(spills: false) } else { not @has_tug_that(spills: true) }
-  if is_safe { return :ready }
-
-  // Trying every hold is slow, and if the water looked dry they've all been found to spill already.
-  is_certain = @would_spill(0) and (looks_dry or not @has_tug_that(spills: false))
-  if is_certain { :too_late } else { :risky }
-}
-
-fn Voyage.has_tug_that(self, spills: Bool) -> Bool {
-  claim result == any held in 1..=ticks_per_rock { @spills_within(ticks_per_rock, held) == spills }
-
-  for ticks_held in 1..=ticks_per_rock {
-    if @would_spill(ticks_held) == spills { return true }
-  }
-
-  false
-}
-
-// Plays one rock of the water ahead, with the line held for the first `ticks_held` of it.
-fn Voyage.would_spill(self, ticks_held: Int) -> Bool {
-  claim result == @spills_within(ticks_per_rock, ticks_held)
-
-  var trial = copy self
-  for tick in 0..ticks_per_rock {
-    invariant trial.spills_within(ticks_per_rock - tick, ticks_held - tick)
-      == @spills_within(ticks_per_rock, ticks_held)
-
-    events = trial.advance(if tick < ticks_held { :taut } else { :slack })
-    if events.spill.total() > 0 { return true }
-  }
-
-  false
-}
-
-// This is 1.4 seconds. It's apart from the forecast's own limit, so shortening that breaks the
-// proof.
-const ticks_promised = 84
-
-// Whether any cup is lost in the coming ticks, if the line is held for the first `ticks_held`.
-pub spec fn Voyage.spills_within(self, ticks: Int, ticks_held: Int) -> Bool {
-  if ticks <= 0 { return false }
-
-  next = @advanced(if ticks_held > 0 { :taut } else { :slack })
-  next.bath.remaining < @bath.remaining or next.spills_within(ticks - 1, ticks_held - 1)
-}
-
-pub fn Voyage.advanced(self, line: Line) -> Voyage {
-  var voyage = self
-  _ = voyage.advance(line)
-  voyage
-}
-
-// The warning comes true. This plays the tug that the player would make now, held for any time, and
-// follows the water through one rock. Past a bump or the finish, only the cue's own claims apply.
-pub fn cue_comes_true(take voyage: Voyage, ticks_held: Int) -> Bool {
-  require voyage.line == :slack and ticks_held > 0
-  claim result
-
-  cue = voyage.cue()
-
-  // A tug that meets no bump does as the water's forecast says, and so the cue keeps to that.
-  spec forecast = voyage.bath.would_spill(voyage.kite().pull(:taut))
-  spec held = min(ticks_held, ticks_promised)
-  spec spills = voyage.spills_within(ticks_promised, held)
-  prove if spills == forecast { cue.is_warning() == forecast }
-  for tick in 0..ticks_promised {
-    invariant spills == voyage.spills_within(ticks_promised - tick, held - tick)
-    invariant if tick == 0 {
-      identical(voyage, old voyage)
-    } else {
-      forecast == voyage.bath.tops_rim_within(ticks_promised - tick)
-        and voyage.stage != :moored
-        and (tick > ticks_held or voyage.line == :taut)
-    }
-
-    if voyage.stage == :arrived { return true }
-
-    spec before = if tick == 0 {
-      voyage.bath.tugged(voyage.kite().pull(:taut))
-    } else {
-      voyage.bath
-    }
-
-    prove forecast == before.tops_rim_within(ticks_promised - tick)
-    events = voyage.advance(if tick < ticks_held { :taut } else { :slack })
-    if events.bump != 0.0 { return true }
-
-    // These steps only make the proof quicker.
-    prove identical(before.tugged(0), before) and identical(before.jolted(0), before)
-    prove (events.spill.total() > 0) == (before.rocked().crest() > rim_height)
-    prove if events.spill.total() == 0 { identical(voyage.bath, before.rocked()) }
-    if events.spill.total() > 0 { return cue.is_warning() }
-  }
-
-  cue == :ready
 }
 
 // Plays one tick, with the line as the player is holding it.
@@ -265,6 +134,13 @@ pub fn Voyage.advance(edit self, line: Line) -> Events {
   if @tub.position.y >= @bay.length { @stage = :arrived }
 
   Events { tug, bump, spill }
+}
+
+// A claim can't call a method that edits, so this gives the voyage that `advance` would leave.
+pub fn Voyage.advanced(self, line: Line) -> Voyage {
+  var voyage = self
+  _ = voyage.advance(line)
+  voyage
 }
 
 // Returns the strength of the tug, which is 0 unless the line has just come tight.

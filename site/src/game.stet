@@ -1,11 +1,11 @@
 // The crossing that's being played, and the loop that runs it.
 import ./drawing/pose { Pose }
 import ./drawing/splashes { Splashes }
+import ./rules/arrival { Arrival }
 import ./rules/attempt { Attempt }
 import ./rules/bath { Cups }
 import ./rules/courses { Course }
 import ./rules/grip { Grip, Holder }
-import ./rules/logbook { Entry }
 import ./rules/replay { Replay }
 import ./rules/tour { Tour }
 import ./rules/tub { tick_seconds }
@@ -192,7 +192,7 @@ fn arrive() {
 
   score = @voyage.score()
   sound.play_fanfare(@course.ducks_for(score))
-  @is_new_best = saved.log_crossing(@course, Entry { score, recording: @attempt.recording })
+  @is_new_best = saved.log_crossing(@course, Arrival { score, recording: @attempt.recording })
 }
 
 // Each spill is saved at once, so that leaving the page can't bring its cups back. Returns false if

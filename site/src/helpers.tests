@@ -1,7 +1,8 @@
 import json
 import test_tabs { BrowserTab, TestColor, becomes_true, css, open_blank_tab, role, wait }
+import ./rules/arrival { Arrival }
 import ./rules/courses { Course }
-import ./rules/logbook { Entry, Logbook }
+import ./rules/logbook { Logbook }
 import ./rules/sailing { held_through }
 import ./rules/tour { BestTour }
 
@@ -107,7 +108,7 @@ pub fn save_best(tab: BrowserTab, cups: Int) {
 }
 
 // The best that the page has saved for a course.
-pub fn saved_best(tab: BrowserTab, course: Course) -> Entry {
+pub fn saved_best(tab: BrowserTab, course: Course) -> Arrival {
   text = tab.stored(:local, "bathtub-logbook") else panic("nothing was saved")
   logbook = json.decode<Logbook>(text)
   logbook.best(course) else panic("the course has no best")

@@ -1,15 +1,16 @@
 // What the browser keeps between visits.
 import storage
+import ./rules/arrival { Arrival }
 import ./rules/courses { Course }
-import ./rules/logbook { Entry, Logbook, read_logbook }
+import ./rules/logbook { Logbook, read_logbook }
 import ./rules/tour { BestTour, Tour, read_best, read_unfinished }
 
 live logbook_slot = storage.slot("bathtub-logbook", Logbook(), from_text: read_logbook)
 pub live logbook = @logbook_slot.value
 
 // Returns whether it's a new best.
-pub fn log_crossing(course: Course, entry: Entry) -> Bool {
-  @logbook_slot.change(it => it.add(course, entry))
+pub fn log_crossing(course: Course, arrival: Arrival) -> Bool {
+  @logbook_slot.change(it => it.add(course, arrival))
 }
 
 const tour_key = "bathtub-tour"

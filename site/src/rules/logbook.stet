@@ -1,39 +1,36 @@
-// The best crossing of each course, with enough to play it again.
+// The best crossing of each course.
 import json { Json }
+import ./arrival { Arrival }
 import ./courses { Course }
-import ./replay { Recording }
-import ./score { Score }
-
-pub data Entry { score: Score, recording: Recording }
-pub Entry is Json
 
 // The keys are the courses' names.
-pub type Logbook { entries: Map<Text, Entry> = Map() }
+pub type Logbook { entries: Map<Text, Arrival> = Map() }
 pub Logbook is Json
 
 pub fn Logbook.new() -> Logbook { Logbook {} }
 
-pub fn Logbook.best(self, course: Course) -> read Entry? { @entries.get(course.name) }
+pub fn Logbook.best(self, course: Course) -> read Arrival? { @entries.get(course.name) }
 
 pub fn Logbook.ducks(self, course: Course) -> Int {
   if @best(course) is some(best) { course.ducks_for(best.score) } else { 0 }
 }
 
-// Keeps the entry if it's the course's first, or beats its best, and returns whether it did.
-pub fn Logbook.add(edit self, course: Course, entry: Entry) -> Bool {
-  claim @best(course) is some(best) and best.score.points() >= entry.score.points()
-  claim result != (old @best(course) is some(best) and best.score.points() >= entry.score.points())
+// Keeps the arrival if it's the course's first, or beats its best, and returns whether it did.
+pub fn Logbook.add(edit self, course: Course, arrival: Arrival) -> Bool {
+  claim @best(course) is some(best) and best.score.points() >= arrival.score.points()
+  claim result
+    != (old @best(course) is some(best) and best.score.points() >= arrival.score.points())
   claim every other: Course { other == course or @best(other) == old @best(other) }
-  claim if result { @best(course) == entry } else { identical(self, old self) }
+  claim if result { @best(course) == arrival } else { identical(self, old self) }
 
   // No best score is ever lost or lowered, on any course.
   claim every name, earlier in old @entries {
     @entries.get(name) is some(later) and later.score.points() >= earlier.score.points()
   }
 
-  if @best(course) is some(best) and best.score.points() >= entry.score.points() { return false }
+  if @best(course) is some(best) and best.score.points() >= arrival.score.points() { return false }
 
-  @entries[course.name] = entry
+  @entries[course.name] = arrival
   true
 }
 
@@ -42,7 +39,7 @@ pub fn read_logbook(text: Str) -> Logbook? {
   var logbook = json.try_decode<Logbook>(text) else try read_course_by_course(text)
 
   // Missing tugs decode as none, and no crossing starts without one.
-  logbook.entries.retain((_, entry) => not entry.recording.changes.is_empty())
+  logbook.entries.retain((_, best) => not best.recording.changes.is_empty())
   logbook
 }
 
@@ -52,7 +49,7 @@ fn read_course_by_course(text: Str) -> Logbook? {
   saved = json.parse_with(text, options) catch _ { return none }
   var logbook = Logbook()
   for course in try saved.at("entries").as_object() {
-    logbook.entries[course.name] = json.try_decode<Entry>(course.value.json()) else continue
+    logbook.entries[course.name] = json.try_decode<Arrival>(course.value.json()) else continue
   }
 
   logbook

@@ -1,5 +1,8 @@
-fn arrival(ticks: u16, cups: u8) -> Entry {
-  Entry { score: Score { ticks, cups }, recording: Recording {} }
+import ./replay { Recording }
+import ./score { Score }
+
+fn arrival(ticks: u16, cups: u8) -> Arrival {
+  Arrival { score: Score { ticks, cups }, recording: Recording {} }
 }
 
 test "the best is by points, and a tie leaves the earlier one" {
@@ -39,7 +42,10 @@ fn full_logbook() -> Logbook {
   var logbook = Logbook()
   for i, course in Course.all {
     recording = Recording { kite_ticks: u16(i), changes: [0, 60 + i] }
-    expect logbook.add(course, Entry { score: Score { ticks: 1800 + i, cups: 400 + i }, recording })
+    expect logbook.add(course, Arrival {
+      score: Score { ticks: 1800 + i, cups: 400 + i },
+      recording,
+    })
   }
 
   logbook

@@ -1,8 +1,8 @@
 // The Grand Tour, which is every course in order on one bath.
 import json { Json }
+import ./arrival { Arrival }
 import ./bath { Cups, starting_cups }
 import ./courses { Course }
-import ./logbook { Entry }
 import ./replay { Recording }
 import ./voyage { Voyage }
 
@@ -14,7 +14,7 @@ pub const three_ducks = 9400
 
 pub type Tour {
   // The legs that are finished.
-  pub readonly legs: List<Entry>,
+  pub readonly legs: List<Arrival>,
   // The cups that are left now, which may be partway through the next leg.
   pub readonly cups: Cups,
 }
@@ -33,7 +33,7 @@ pub type Tour {
 pub Tour is Json
 
 // The cups that reached the beach before this leg. Legs count from 0.
-fn cups_before(legs: [Entry], leg: Int) -> Cups {
+fn cups_before(legs: [Arrival], leg: Int) -> Cups {
   if leg == 0 { starting_cups } else { legs[leg - 1].score.cups }
 }
 
@@ -77,7 +77,7 @@ pub fn Tour.follow(edit self, voyage: Voyage, recording: Recording) {
   require @has_begun() or recording.cups == starting_cups
 
   claim if voyage.stage == :arrived {
-    @legs == old @legs + [Entry { score: voyage.score(), recording }]
+    @legs == old @legs + [Arrival { score: voyage.score(), recording }]
       and @total() == old @total() + voyage.score().points()
   } else {
     @legs == old @legs
@@ -85,7 +85,7 @@ pub fn Tour.follow(edit self, voyage: Voyage, recording: Recording) {
 
   claim if @has_begun() { @cups == voyage.bath.remaining }
 
-  if voyage.stage == :arrived { @legs.push(Entry { score: voyage.score(), recording }) }
+  if voyage.stage == :arrived { @legs.push(Arrival { score: voyage.score(), recording }) }
   if not @legs.is_empty() { @cups = voyage.bath.remaining }
 }
 
@@ -127,7 +127,7 @@ pub fn BestTour.new() -> BestTour { BestTour {} }
 
 pub fn BestTour.ducks(self) -> Int { @tour?.ducks() else 0 }
 
-pub fn BestTour.leg(self, course: Course) -> read Entry? { (try @tour).legs[Int(course)] }
+pub fn BestTour.leg(self, course: Course) -> read Arrival? { (try @tour).legs[Int(course)] }
 
 // Keeps the tour if it's the first, or has a higher total, and returns whether it did.
 pub fn BestTour.add(edit self, finished: Tour) -> Bool {

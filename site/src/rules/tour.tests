@@ -97,7 +97,7 @@ test "a total that's exactly the mark earns the duck, and an unfinished tour ear
 fn totaling(total: Int) -> Tour {
   usual = total / 10 * 2
   legs = [usual, usual, usual, usual, total - 4 * usual].map(worth => {
-    Entry { score: Score { ticks: 3 * (2800 - worth), cups: 500 }, recording: Recording {} }
+    Arrival { score: Score { ticks: 3 * (2800 - worth), cups: 500 }, recording: Recording {} }
   })
 
   Tour { legs, cups: 500 }

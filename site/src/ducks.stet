@@ -1,23 +1,4 @@
-import ./rules/courses { Course, most_ducks }
-import ./rules/tour
-import ./saved
-
-pub fn next_goal(course: Course) -> Text {
-  goal_after(saved.logbook.ducks(course), "far", course.two_ducks, course.three_ducks)
-}
-
-pub fn next_tour_goal() -> Text {
-  goal_after(saved.best_tour.ducks(), "last", tour.two_ducks, tour.three_ducks)
-}
-
-fn goal_after(ducks_won: Int, beach: Str, two_ducks: Int, three_ducks: Int) -> Text {
-  match ducks_won {
-    0 => "Reach the {beach} beach to win a duck."
-    1 => "Score {two_ducks.with_commas()} for a second duck."
-    2 => "Score {three_ducks.with_commas()} for the third duck."
-    else => "All your ducks are in a row."
-  }
-}
+import ./rules/goals { most_ducks }
 
 // A row of rubber ducks, with those that have been won in color.
 pub view Ducks(count: Int) {

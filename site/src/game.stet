@@ -48,6 +48,12 @@ pub live shows_result = @seconds_ashore >= seconds_before_result
 pub live can_rewind = @attempt.can_rewind()
 pub live cue = @voyage.cue()
 
+pub live personal_best = if @tour is none {
+  saved.logbook.personal_best(@course)
+} else {
+  saved.best_tour.personal_best()
+}
+
 // On a tour, the race is about the water too, so the ghost shows what it has left.
 pub live ghost_cups: Cups? = if @tour is none { none } else { @ghost?.replay.voyage.bath.remaining }
 

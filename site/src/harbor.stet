@@ -2,7 +2,7 @@
 import widgets/dialog
 import widgets/tabs
 import ./controls
-import ./ducks { Ducks, next_goal, next_tour_goal }
+import ./ducks { Ducks }
 import ./game
 import ./rules/courses { Course, describe }
 import ./rules/tour { Tour, leg_title }
@@ -54,10 +54,10 @@ pub view CoursePicker() {
       view label(choice) {
         if choice is :crossing(course) {
           "{Int(course) + 1}"<span class="sr-only">" {course.title} "</span>
-          <Ducks count={saved.logbook.ducks(course)}/>
+          <Ducks count={saved.logbook.personal_best(course).ducks()}/>
         } else {
           <span class="sr-only">"Grand "</span><span class="word">"Tour"</span>
-          <Ducks count={saved.best_tour.ducks()}/>
+          <Ducks count={saved.best_tour.personal_best().ducks()}/>
         }
       }
     </tabs.Tabs>
@@ -70,7 +70,7 @@ pub view CoursePicker() {
 view AboutCourse() {
   <h2>{game.course.title}</h2>
   <p class="blurb">{describe(game.course)}</p>
-  <Best points={saved.logbook.best(game.course)?.score.points()} goal={next_goal(game.course)}/>
+  <BestToBeat/>
 }
 
 view AboutTour(tour: Tour) {
@@ -84,7 +84,7 @@ view AboutTour(tour: Tour) {
         "Five crossings on one bath."
       }
     </p>
-    <Best points={saved.best_tour.tour?.total()} goal={next_tour_goal()}/>
+    <BestToBeat/>
     // The key withdraws the question if another tab changes the tour.
     if tour.has_begun() { <NewTour key={(tour.legs.size, tour.cups)} tour={tour}/> }
   </div>
@@ -118,9 +118,9 @@ view NewTour(tour: Tour) {
   }
 }
 
-view Best(points: Int?, goal: Str) {
+view BestToBeat() {
   <p class="best">
-    if points is some(best) { "Best {best.with_commas()}. " }
-    <span>{goal}</span>
+    if game.personal_best.points is some(best) { "Best {best.with_commas()}. " }
+    <span>{game.personal_best.next_goal()}</span>
   </p>
 }

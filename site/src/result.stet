@@ -4,13 +4,12 @@ import extra/data_table
 import widgets/dialog
 import ./button { Button }
 import ./controls
-import ./ducks { Ducks, next_goal, next_tour_goal }
+import ./ducks { Ducks }
 import ./game
 import ./rules/bath { Cups }
 import ./rules/courses { Course }
 import ./rules/score { Score, clock_text }
 import ./rules/tour { Tour, leg_title }
-import ./saved
 
 table verdict(cups_spilled: Cups) -> Str {
   0        => "Not a drop spilled!"
@@ -27,7 +26,7 @@ pub view ResultDialog(score: Score) {
       <ScoreRows score={score} spilled={game.voyage.bath.spilled}/>
       <Row label="Score" points={score.points()}/>
     </dl>
-    <Best points={saved.logbook.best(game.course)?.score.points()} goal={next_goal(game.course)}/>
+    <ComparedWithBest/>
     <footer>
       <Button on.press={game.start_over()}>"Run another bath"</Button>
       <Button class="primary" on.press={moor_at_next_crossing()}>"Next crossing"</Button>
@@ -79,7 +78,7 @@ pub view TourDialog(tour: Tour) {
     <Heading words="Home with {tour.cups} cups!"/>
     <data_table.Table table={@legs} label="The legs" cards={false} class="legs"/>
     <dl class="sum"><Row label="Total" points={tour.total()}/></dl>
-    <Best points={saved.best_tour.tour?.total()} goal={next_tour_goal()}/>
+    <ComparedWithBest/>
     <footer><Button class="primary" on.press={game.moor_on_tour()}>"Another tour"</Button></footer>
   </Result>
 }
@@ -109,13 +108,13 @@ view Row(label: Str, points: Int) {
   <div><dt>{label}</dt><dd>{points.with_commas()}</dd></div>
 }
 
-view Best(points: Int?, goal: Str) {
+view ComparedWithBest() {
   <p>
     if game.is_new_best {
       <b>"That’s your best yet. "</b>
-    } else if points is some(best) {
+    } else if game.personal_best.points is some(best) {
       "Your best is {best.with_commas()}. "
     }
-    <span>{goal}</span>
+    <span>{game.personal_best.next_goal()}</span>
   </p>
 }

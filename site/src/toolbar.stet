@@ -9,7 +9,7 @@ import ./game
 import ./harbor { HowToPlay }
 import ./rules/attempt { rewind_seconds }
 import ./rules/score { points_per_cup, points_per_second, warm_seconds }
-import ./rules/tour { three_ducks, two_ducks }
+import ./rules/tour { tour_marks }
 import ./saved
 
 pub view Toolbar() {
@@ -95,9 +95,9 @@ view Help() {
   <p>
     "The Grand Tour is all five crossings on one bath. Each leg is scored on the cups that reach "
     "its beach, so an early spill costs again and again. Finishing wins a duck, a total of "
-    "{two_ducks.with_commas()} wins two, and {three_ducks.with_commas()} wins three. After the "
-    "first leg your tour is kept, and starting over or leaving gives back the time, but never "
-    "the water."
+    "{tour_marks.two_ducks.with_commas()} wins two, and "
+    "{tour_marks.three_ducks.with_commas()} wins three. After the first leg your tour is kept, and "
+    "starting over or leaving gives back the time, but never the water."
   </p>
   <shortcuts.Sheet commands={controls.commands}/>
 }

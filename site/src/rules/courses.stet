@@ -1,6 +1,7 @@
 // The five crossings, and the scores that earn rubber ducks on each.
 import vectors { vec2 }
 import ./bay { Bay, Island, Scenery }
+import ./goals { Marks }
 import ./score { Score }
 
 pub table Course | title: Str       | two_ducks: Int | three_ducks: Int {
@@ -19,12 +20,11 @@ pub table describe(course: Course) -> Str {
   :midnight => "The long way home, behind a slow and sleepy kite."
 }
 
-pub const most_ducks = 3
-
-// Any arrival earns one duck.
-pub fn Course.ducks_for(self, score: Score) -> Int {
-  if score.points() >= @three_ducks { 3 } else if score.points() >= @two_ducks { 2 } else { 1 }
+pub fn Course.marks(self) -> Marks {
+  Marks { beach: "the far beach", two_ducks: @two_ducks, three_ducks: @three_ducks }
 }
+
+pub fn Course.ducks_for(self, score: Score) -> Int { @marks().ducks_for(score.points()) }
 
 pub fn Course.next(self) -> Course? { Course.all.get(Int(self) + 1) }
 

@@ -2,7 +2,7 @@ import ./bath { Cups }
 import ./bay { half_width }
 import ./kite { Line }
 import ./sailing { hold }
-import ./tour { three_ducks }
+import ./tour { tour_marks }
 import ./tub { tub_radius }
 import ./voyage { Voyage }
 
@@ -125,7 +125,7 @@ test "three ducks can be won on the tour" {
     total += score.points()
   }
 
-  expect total >= three_ducks
+  expect total >= tour_marks.three_ducks
 }
 
 // A leg's time doesn't depend on its water, and no later leg arrives with more than the first did.
@@ -147,7 +147,7 @@ test "never letting go doesn't win the tour's three ducks" {
     highest_total += highest
   }
 
-  expect highest_total < three_ducks
+  expect highest_total < tour_marks.three_ducks
 }
 
 test "a score that's exactly the mark earns the duck" {

@@ -2,6 +2,7 @@
 import json { Json }
 import ./arrival { Arrival }
 import ./courses { Course }
+import ./goals { PersonalBest }
 
 // The keys are the courses' names.
 pub type Logbook { entries: Map<Text, Arrival> = Map() }
@@ -11,8 +12,8 @@ pub fn Logbook.new() -> Logbook { Logbook {} }
 
 pub fn Logbook.best(self, course: Course) -> read Arrival? { @entries.get(course.name) }
 
-pub fn Logbook.ducks(self, course: Course) -> Int {
-  if @best(course) is some(best) { course.ducks_for(best.score) } else { 0 }
+pub fn Logbook.personal_best(self, course: Course) -> PersonalBest {
+  PersonalBest { points: @best(course)?.score.points(), marks: course.marks() }
 }
 
 // Keeps the arrival if it's the course's first, or beats its best, and returns whether it did.

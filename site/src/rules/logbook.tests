@@ -11,7 +11,8 @@ test "the best is by points, and a tie leaves the earlier one" {
   expect not logbook.add(:morning, arrival(1740, 190))
   expect logbook.add(:morning, arrival(1860, 211))
   expect logbook.best(:morning) == arrival(1860, 211)
-  expect logbook.ducks(:morning) == 1 and logbook.ducks(:narrows) == 0
+  expect logbook.personal_best(:morning).ducks() == 1
+    and logbook.personal_best(:narrows).ducks() == 0
 }
 
 // Browsers hold bests under these names, and ducks are worked out from their scores. So renaming a
@@ -26,8 +27,8 @@ test "a saved best that just won a duck still has its course and that duck" {
   )
 
   for i, mark in marks {
-    expect saved_with(name, mark).ducks(course) == i + 2
-    expect saved_with(name, mark - 2).ducks(course) == i + 1
+    expect saved_with(name, mark).personal_best(course).ducks() == i + 2
+    expect saved_with(name, mark - 2).personal_best(course).ducks() == i + 1
   }
 }
 

@@ -3,14 +3,13 @@ import json { Json }
 import ./arrival { Arrival }
 import ./bath { Cups, starting_cups }
 import ./courses { Course }
+import ./goals { Marks, PersonalBest }
 import ./replay { Recording }
 import ./voyage { Voyage }
 
 pub const leg_count = Course.all.size
 
-// The totals that earn more than the one duck for finishing.
-pub const two_ducks = 8400
-pub const three_ducks = 9400
+pub const tour_marks = Marks { beach: "the last beach", two_ducks: 8400, three_ducks: 9400 }
 
 pub type Tour {
   // The legs that are finished.
@@ -114,8 +113,7 @@ pub fn Tour.ducks(self) -> Int {
   claim (result >= 2) == (@is_finished() and @total() >= 8400)
   claim (result == 3) == (@is_finished() and @total() >= 9400)
 
-  if not @is_finished() { return 0 }
-  if @total() >= three_ducks { 3 } else if @total() >= two_ducks { 2 } else { 1 }
+  if @is_finished() { tour_marks.ducks_for(@total()) } else { 0 }
 }
 
 pub type BestTour { pub readonly tour: Tour? = none }
@@ -125,7 +123,11 @@ pub BestTour is Json
 
 pub fn BestTour.new() -> BestTour { BestTour {} }
 
-pub fn BestTour.ducks(self) -> Int { @tour?.ducks() else 0 }
+pub fn BestTour.personal_best(self) -> PersonalBest {
+  claim result.ducks() == (@tour?.ducks() else 0)
+
+  PersonalBest { points: @tour?.total(), marks: tour_marks }
+}
 
 pub fn BestTour.leg(self, course: Course) -> read Arrival? { (try @tour).legs[Int(course)] }
 
@@ -137,7 +139,7 @@ pub fn BestTour.add(edit self, finished: Tour) -> Bool {
 
   // A player never loses a point of their best, or a duck.
   claim if old @tour is some(earlier) { @tour is some(later) and later.total() >= earlier.total() }
-  claim @ducks() >= old @ducks() and @ducks() >= finished.ducks()
+  claim @personal_best().ducks() >= max(old @personal_best().ducks(), finished.ducks())
 
   if @tour is some(best) and best.total() >= finished.total() { return false }
 

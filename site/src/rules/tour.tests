@@ -82,7 +82,9 @@ fn replayed_total(tour: Tour) -> Int {
 
 test "the best tour is the first, until one has a higher total" {
   var best = BestTour()
-  expect best.ducks() == 0 and best.add(held_through(5)) and best.ducks() == 1
+  expect best.personal_best().ducks() == 0
+    and best.add(held_through(5))
+    and best.personal_best().ducks() == 1
   expect not best.add(totaling(7262)) and not best.add(totaling(7260))
   expect best.tour == held_through(5)
   expect best.add(held_through(5, ticks_waited: 6)) and best.tour?.total() == 7576

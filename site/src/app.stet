@@ -1,7 +1,8 @@
 import ./canvases { Painting }
-import ./controls { TugArea }
+import ./controls
 import ./game
 import ./harbor
+import ./holding { TugArea }
 import ./hud
 import ./result { LegDialog, ResultDialog, TourDialog }
 import ./toolbar { PauseDialog, Toolbar }
@@ -11,8 +12,8 @@ view Page() {
     class="light"
     class.moored={game.stage == :moored}
     on.keydown={controls.key_down(event)}
-    on.keyup={controls.key_up(event)}
-    on.mount={controls.listen_for_releases()}
+    on.keyup={holding.key_up(event)}
+    on.mount={holding.listen_for_releases()}
   >
     <TugArea class="bay"><Painting subject={:bay}/></TugArea>
     if game.stage == :moored {
@@ -24,7 +25,7 @@ view Page() {
       <hud.BathGauge/>
       <div class="panel chart"><Painting subject={:chart}/></div>
     }
-    if game.stage != :arrived { <hud.TugButton/> }
+    if game.stage != :arrived { <hud.HoldToPull/> }
     <Toolbar/>
     if game.is_paused { <PauseDialog/> }
     if game.shows_result {

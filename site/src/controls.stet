@@ -1,7 +1,7 @@
-// What the keyboard and the pointer do.
-import browser
+// What the keys do, on the page and in a dialog.
 import widgets/shortcuts { Command }
 import ./game
+import ./holding
 import ./saved
 import ./sound
 
@@ -28,64 +28,28 @@ fn run_shortcut(event: KeyEvent) {
   }
 }
 
-// Outside a dialog, Space always works the line, whichever button has the focus.
-pub fn key_down(event: KeyEvent) {
-  if event.key is " " | "Enter" { sound.wake() }
-
-  match event.key {
-    " " => if not event.repeat { game.press(:space_bar) }
-    "Escape" => if not event.repeat { game.pause() }
-    else => return run_shortcut(event)
-  }
-
-  event.prevent_default()
-}
-
-// A dialog can open while a key is still held, and its repeats mustn't press a button or close it.
-pub fn ignore_held_key(event: KeyEvent) {
-  if event.repeat and event.key is " " | "Enter" | "Escape" { event.prevent_default() }
-}
-
-pub fn key_down_in_dialog(event: KeyEvent) {
-  if event.key == " " and not event.repeat { game.press(:space_bar) }
-
-  ignore_held_key(event)
+// These keys work in a dialog just as they do outside it.
+fn play_key(event: KeyEvent) {
+  holding.key_down(event)
   run_shortcut(event)
 }
 
-pub fn key_up(event: KeyEvent) {
-  if event.key == " " { game.release(:space_bar) }
-  if event.key == "Enter" { game.release(:enter_key) }
+pub fn key_down(event: KeyEvent) {
+  sound.wake(:key_down(event.key))
+  play_key(event)
+  if event.key == "Escape" and not event.repeat { game.pause() }
+
+  // Here Space only works the line, whichever button has the focus, and Escape only pauses.
+  if event.key is " " | "Escape" { event.prevent_default() }
 }
 
-fn pointer_down(event: PointerEvent) {
-  if event.button != 0 { return }
-
-  game.press(:pointer(event.id))
-  if not event.touch { sound.wake() }
+pub fn key_down_in_dialog(event: KeyEvent) {
+  ignore_held_key(event)
+  play_key(event)
 }
 
-// The dialog's own element stands for the sea around it, since all of its box is filled.
-pub fn pointer_down_in_pause(event: PointerEvent) {
-  if event.target_is_self { pointer_down(event) }
-}
-
-// What a pointer pressed may be gone when it lets go, as the pause dialog is after a rewind.
-pub fn listen_for_releases() {
-  window.on_pointerup(event => game.release(:pointer(event.pointer_id)), capture: true)
-  window.on_pointercancel(event => game.release(:pointer(event.pointer_id)), capture: true)
-}
-
-// Pressing anywhere in this holds the line.
-pub view TugArea(children: view(), ...div) {
-  <div
-    ...
-    on.pointerdown={pointer_down(event)}
-    // Having this handler makes the area follow a pointer that's dragged out of it.
-    on.pointermove={}
-    on.pointerup={sound.wake()}
-    on.contextmenu.prevent={}
-  >
-    children()
-  </div>
+// A dialog can open or close while a key is still held, and its repeats mustn't press the button
+// that then has the focus, or close the dialog.
+pub fn ignore_held_key(event: KeyEvent) {
+  if event.repeat and event.key is " " | "Enter" | "Escape" { event.prevent_default() }
 }

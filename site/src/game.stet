@@ -1,11 +1,11 @@
 // The crossing that's being played, and the loop that runs it.
 import ./drawing/pose { Pose }
 import ./drawing/splashes { Splashes }
+import ./holding
 import ./rules/arrival { Arrival }
 import ./rules/attempt { Attempt }
 import ./rules/bath { Cups }
 import ./rules/courses { Course }
-import ./rules/grip { Grip, Holder }
 import ./rules/replay { Replay }
 import ./rules/tour { Tour }
 import ./rules/tub { tick_seconds }
@@ -39,7 +39,6 @@ pub var is_new_best = false
 
 var attempt: Attempt<Sights> = Attempt(Voyage(Course.morning.bay()))
 var seconds_ashore = 0.0
-var grip = Grip()
 var unplayed_seconds = 0.0
 
 pub live voyage = @attempt.voyage
@@ -105,7 +104,7 @@ fn moor(chosen: Course, take moored: Voyage) {
   @pose = Pose {}
   @ghost = none
   @splashes = Splashes {}
-  @grip = Grip()
+  holding.let_go_of_everything()
   @is_paused = false
   @seconds_ashore = 0.0
 }
@@ -115,11 +114,10 @@ pub fn start_over() {
   if @tour is none { moor_at(@course) } else { moor_on_tour() }
 }
 
-// The grip is still followed meanwhile, since a rewind goes by what's being held.
 pub fn pause() { @is_paused = @stage != :arrived }
 
 pub fn resume() {
-  @grip = Grip()
+  holding.let_go_of_everything()
   @is_paused = false
 }
 
@@ -128,13 +126,10 @@ pub fn rewind() {
   @pose = sights.pose
   @ghost = sights.ghost
   @splashes = Splashes {}
-  @grip.forget_taps()
+  holding.forget_taps()
   @is_paused = false
   follow_voyages(0.0)
 }
-
-pub fn press(holder: Holder) { @grip.press(holder) }
-pub fn release(holder: Holder) { @grip.release(holder) }
 
 task play {
   run while not @is_paused
@@ -169,7 +164,7 @@ fn follow_voyages(seconds: F64) {
 }
 
 fn play_tick() {
-  (line, stage_before) = (@grip.next_line(), @stage)
+  (line, stage_before) = (holding.next_line(), @stage)
   events = @attempt.advance(line, Sights { pose: @pose, ghost: @ghost })
   @splashes.advance(@voyage, events, @pose.ahead())
   sound.play_events(events)
@@ -217,7 +212,7 @@ fn keep_tour() -> Bool {
 task pause_when_away {
   loop {
     await Window.wait_for(["blur", "visibilitychange"])
-    @grip = Grip()
+    holding.let_go_of_everything()
     if @stage == :under_way { pause() }
   }
 }

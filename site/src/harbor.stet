@@ -1,4 +1,7 @@
 // What's shown while the tub is moored: the title, how to play, and the choice of course.
+//
+// Its buttons are plain ones, which take only a lone finger. `Button` is for a tap while another
+// finger holds the line, and none does here, since the first tug takes this screen away.
 import widgets/dialog
 import widgets/tabs
 import ./controls
@@ -96,7 +99,7 @@ view NewTour(tour: Tour) {
   <button
     class="new-tour"
     on.click={@is_asking = true}
-    on.keydown.enter={if event.repeat { event.prevent_default() }}
+    on.keydown.enter={controls.ignore_held_key(event)}
   >
     "New tour"
   </button>

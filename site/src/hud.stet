@@ -1,7 +1,7 @@
 // What's shown over the bay during a crossing.
 import ./canvases { Painting }
-import ./controls { TugArea }
 import ./game
+import ./holding { TugButton }
 import ./rules/score { clock_text }
 import ./rules/tour { leg_title }
 import ./rules/voyage { Cue }
@@ -40,17 +40,13 @@ table advice(cue: Cue) -> Str {
   :pulling  => "Pulling"
 }
 
-pub view TugButton() {
-  <TugArea class="tug">
-    <button
-      class="plain"
-      class.cue-warning={game.cue.is_warning()}
-      class.cue-pulling={game.cue == :pulling}
-      aria-keyshortcuts="Space"
-      on.keydown.enter={if not event.repeat { game.press(:enter_key) }}
-    >
-      <strong>"Hold to pull"</strong>
-      <span id="advice">{advice(game.cue)}</span>
-    </button>
-  </TugArea>
+pub view HoldToPull() {
+  <TugButton
+    class="plain"
+    class.cue-warning={game.cue.is_warning()}
+    class.cue-pulling={game.cue == :pulling}
+  >
+    <strong>"Hold to pull"</strong>
+    <span id="advice">{advice(game.cue)}</span>
+  </TugButton>
 }

@@ -7,8 +7,21 @@ import ./saved
 
 var audio: AudioContext? = none
 
-// A browser allows sound only in answer to a key, a click or a finger that's lifted.
-pub fn wake() {
+pub type Gesture = key_down(Text) | mouse_down | finger_down | pointer_up
+
+// A browser allows sound only in answer to a key, a click or a finger that's lifted. These are the
+// earliest of those that come with a tug.
+fn allows_sound(gesture: Gesture) -> Bool {
+  match gesture {
+    :key_down(key) => key is " " | "Enter"
+    :mouse_down | :pointer_up => true
+    :finger_down => false
+  }
+}
+
+// Starts the sound, if this gesture may.
+pub fn wake(gesture: Gesture) {
+  if not allows_sound(gesture) { return }
   if @audio is none and window.supports("AudioContext") { @audio = AudioContext() }
 
   resume()

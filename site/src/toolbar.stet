@@ -7,6 +7,7 @@ import ./button { Button }
 import ./controls
 import ./game
 import ./harbor { HowToPlay }
+import ./holding
 import ./rules/attempt { rewind_seconds }
 import ./rules/score { points_per_cup, points_per_second, warm_seconds }
 import ./rules/tour { tour_marks }
@@ -57,8 +58,10 @@ pub view PauseDialog() {
     aria-label={@title}
     on.close={game.resume()}
     on.keydown={controls.key_down_in_dialog(event)}
-    on.pointerdown={controls.pointer_down_in_pause(event)}
-    // A long press on the sea mustn't open a menu, which would end it.
+    // The dialog's own element stands for the sea around it, since all of its box is filled. A
+    // press there holds the line for a rewind, and a long one mustn't open a menu, which would end
+    // it.
+    on.pointerdown={if event.target_is_self { holding.pointer_down(event) }}
     on.contextmenu={if event.target_is_self { event.prevent_default() }}
   >
     <div class="help">

@@ -1,8 +1,87 @@
-// What holds the line across a pause and a rewind.
+// What holds the line, during a crossing and across a pause and a rewind.
 import test_tabs { BrowserTab, css, role, wait }
-import ./helpers { figures, is_pulling, open_game, place_in_window, set_off, shown, wait_for_clock }
+import ./helpers {
+  figures, hold_space, is_pulling, open_game, place_in_window, set_off, shown, wait_for_clock,
+}
 
 with test_tabs
+
+test "the space bar pulls for as long as it's held" {
+  set_time_limit(2m)
+  tab = open_game()
+  expect not is_pulling(tab)
+  tab.key_down("space")
+  tab.key_repeat("space")
+  expect is_pulling(tab)
+  tab.key_up("space")
+  expect not is_pulling(tab)
+}
+
+test "a press that's dragged off the button lets go when it ends" {
+  set_time_limit(2m)
+  tab = open_game()
+  tab.hover(css(".tug button"))
+  tab.pointer_down()
+  tab.point_at(css("#bay"), 1240.0, 40.0)
+  expect is_pulling(tab)
+  tab.pointer_up()
+  expect not is_pulling(tab)
+}
+
+test "either of two fingers holds the line, and an interrupted touch lets go" {
+  set_time_limit(2m)
+  tab = open_game()
+  tab.finger_down(css("#bay"), 600.0, 300.0)
+  tab.finger_down(css("#bay"), 700.0, 300.0, finger: 2)
+  tab.finger_up()
+  expect is_pulling(tab)
+  tab.cancel_touch()
+  expect not is_pulling(tab)
+}
+
+test "the tub stops after the line is let go, and the clock runs on" {
+  set_time_limit(2m)
+  tab = open_game(ticks_waited: 6)
+  hold_space(tab, 1s)
+  wait(5s)
+  stopped_at = shown(tab, "#to-go")
+  wait(3s)
+  expect stopped_at == "136 m" and shown(tab, "#to-go") == stopped_at
+  expect shown(tab, "#time") == "9.0 s"
+}
+
+test "Enter holds the line while the big button has the focus" {
+  set_time_limit(2m)
+  tab = open_game()
+  tab.focus(css(".tug button"))
+  tab.key_down("enter")
+  expect is_pulling(tab)
+  tab.key_up("enter")
+  expect not is_pulling(tab)
+}
+
+test "with a key and a finger both down, the line is slack once both are lifted" {
+  set_time_limit(2m)
+  is_key_first = each(false, true)
+  tab = open_game()
+  tab.key_down("space")
+  tab.finger_down(css("#bay"), 600.0, 300.0)
+  if is_key_first { tab.key_up("space") } else { tab.finger_up() }
+  expect is_pulling(tab)
+  if is_key_first { tab.finger_up() } else { tab.key_up("space") }
+  expect not is_pulling(tab)
+}
+
+test "a right click doesn't tug, and a left click does" {
+  set_time_limit(2m)
+  tab = open_game()
+  tab.right_click(css(".tug button"))
+  wait(200ms)
+  expect not tab.is_visible(css("#time"))
+  tab.click(css(".tug button"))
+  wait(200ms)
+  expect shown(tab, "#time") == "0.2 s"
+}
 
 type Hand = space_bar | mouse | finger
 

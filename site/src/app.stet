@@ -2,10 +2,12 @@ import ./canvases { Painting }
 import ./controls
 import ./game
 import ./harbor
+import ./help
 import ./holding { TugArea }
 import ./hud
+import ./pause { PauseDialog }
 import ./result { LegDialog, ResultDialog, TourDialog }
-import ./toolbar { PauseDialog, Toolbar }
+import ./toolbar { Toolbar }
 
 view Page() {
   <main
@@ -19,7 +21,7 @@ view Page() {
     if game.stage == :moored {
       <harbor.Title/>
       <harbor.CoursePicker/>
-      <harbor.Lesson/>
+      <help.Lesson/>
     } else {
       <hud.Progress/>
       <hud.BathGauge/>
@@ -27,7 +29,7 @@ view Page() {
     }
     if game.stage != :arrived { <hud.HoldToPull/> }
     <Toolbar/>
-    if game.is_paused { <PauseDialog/> }
+    if pause.is_on { <PauseDialog/> }
     if game.shows_result {
       match game.tour {
         none => <ResultDialog score={game.voyage.score()}/>

@@ -2,6 +2,7 @@
 import widgets/shortcuts { Command }
 import ./game
 import ./holding
+import ./pause
 import ./saved
 import ./sound
 
@@ -21,7 +22,7 @@ fn run_shortcut(event: KeyEvent) {
 
   shortcut = @listener.press(event, @commands) else return
   match shortcut {
-    :pause => if game.is_paused { game.resume() } else { game.pause() }
+    :pause => if pause.is_on { pause.go_on() } else { pause.begin() }
     :rewind => game.rewind()
     :start_over => game.start_over()
     :mute => saved.toggle_sound()
@@ -37,7 +38,7 @@ fn play_key(event: KeyEvent) {
 pub fn key_down(event: KeyEvent) {
   sound.wake(:key_down(event.key))
   play_key(event)
-  if event.key == "Escape" and not event.repeat { game.pause() }
+  if event.key == "Escape" and not event.repeat { pause.begin() }
 
   // Here Space only works the line, whichever button has the focus, and Escape only pauses.
   if event.key is " " | "Escape" { event.prevent_default() }

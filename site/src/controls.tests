@@ -1,35 +1,7 @@
-import test_tabs { BrowserTab, becomes_true, css, role, wait }
-import ./helpers { hold_space, is_pulling, open_game, set_off, shown }
+import test_tabs { BrowserTab, becomes_true, css }
+import ./helpers { hold_space, open_game, set_off }
 
 with test_tabs
-
-// Tabbing past the last button takes the focus out of the page. The window gets a `blur` but stays
-// in view, as it does when the player turns to another window.
-fn leave_window(tab: BrowserTab) {
-  tab.focus(css(".toolbar button:last-of-type"))
-  tab.press("tab")
-}
-
-test "leaving the window pauses, and lets go of a key whose release is never heard" {
-  set_time_limit(2m)
-  tab = open_game()
-  tab.key_down("space")
-  expect is_pulling(tab)
-  leave_window(tab)
-  wait(500ms)
-  expect tab.is_visible(role(:dialog, "Paused")) and shown(tab, "#time") == "0.2 s"
-  tab.click("Back to the bath")
-  expect not is_pulling(tab)
-}
-
-test "leaving the window lets go on the first screen too, where nothing pauses" {
-  set_time_limit(2m)
-  tab = open_game()
-  tab.key_down("space")
-  leave_window(tab)
-  expect not is_pulling(tab)
-  expect tab.is_visible(css("h1")) and not tab.is_visible(role(:dialog))
-}
 
 fn expect_repeats_to_do_nothing(tab: BrowserTab, key: Str) {
   before = tab.screen()

@@ -2,6 +2,7 @@
 import ./drawing/pose { Pose }
 import ./drawing/splashes { Splashes }
 import ./holding
+import ./pause
 import ./rules/arrival { Arrival }
 import ./rules/attempt { Attempt }
 import ./rules/bath { Cups }
@@ -34,7 +35,6 @@ pub var pose = Pose {}
 pub var ghost: Ghost? = none
 pub var splashes = Splashes {}
 pub var seconds_shown = 0.0
-pub var is_paused = false
 pub var is_new_best = false
 
 var attempt: Attempt<Sights> = Attempt(Voyage(Course.morning.bay()))
@@ -105,7 +105,7 @@ fn moor(chosen: Course, take moored: Voyage) {
   @ghost = none
   @splashes = Splashes {}
   holding.let_go_of_everything()
-  @is_paused = false
+  pause.end()
   @seconds_ashore = 0.0
 }
 
@@ -114,25 +114,18 @@ pub fn start_over() {
   if @tour is none { moor_at(@course) } else { moor_on_tour() }
 }
 
-pub fn pause() { @is_paused = @stage != :arrived }
-
-pub fn resume() {
-  holding.let_go_of_everything()
-  @is_paused = false
-}
-
 pub fn rewind() {
   sights = @attempt.rewind() else return
   @pose = sights.pose
   @ghost = sights.ghost
   @splashes = Splashes {}
   holding.forget_taps()
-  @is_paused = false
+  pause.end()
   follow_voyages(0.0)
 }
 
 task play {
-  run while not @is_paused
+  run while not pause.is_on
 
   var last_frame = await Window.next_frame()
   loop {
@@ -206,13 +199,4 @@ fn keep_tour() -> Bool {
 
   @tour = latest
   true
-}
-
-// A key that's let go in another window is never reported, so leaving lets go of the line.
-task pause_when_away {
-  loop {
-    await Window.wait_for(["blur", "visibilitychange"])
-    holding.let_go_of_everything()
-    if @stage == :under_way { pause() }
-  }
 }

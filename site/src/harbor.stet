@@ -1,4 +1,4 @@
-// What's shown while the tub is moored: the title, how to play, and the choice of course.
+// What's shown while the tub is moored: the title and the choice of course.
 //
 // Its buttons are plain ones, which take only a lone finger. `Button` is for a tap while another
 // finger holds the line, and none does here, since the first tug takes this screen away.
@@ -16,26 +16,6 @@ pub view Title() {
     <h1>"Bathtub Across the Bay"</h1>
     <p>"Get there quickly, and bring the bath with you."</p>
   </hgroup>
-}
-
-pub view HowToPlay() {
-  <ul class="how-to">
-    <li><b>"Hold"</b>" Space or the screen to be pulled toward the kite."</li>
-    <li><b>"Steer"</b>" by letting go while the kite is on the wrong side."</li>
-    <li><b>"Wait"</b>" while the arrows are red crosses, or you’ll spill."</li>
-  </ul>
-}
-
-// The style sheet shows the brief list in a narrow window, and the whole one otherwise.
-pub view Lesson() {
-  <section class="panel lesson" aria-label="How to play">
-    <HowToPlay/>
-    <ul class="how-to brief">
-      <li><b>"Hold"</b>" to head for the kite."</li>
-      <li><b>"Steer"</b>" by letting go."</li>
-      <li><b>"Wait"</b>" at red crosses."</li>
-    </ul>
-  </section>
 }
 
 type Choice = crossing(Course) | grand_tour

@@ -31,8 +31,7 @@ fn keep_painted(canvas: HTMLCanvasElement, subject: Subject) {
       voyage: game.voyage,
       cue: game.cue,
       pose: game.pose,
-      ghost: game.ghost?.pose,
-      ghost_cups: game.ghost_cups,
+      ghost: game.ghost,
       splashes: game.splashes,
       seconds: game.seconds_shown,
     }

@@ -1,13 +1,12 @@
 // The crossing that's being played, and the loop that runs it.
+import ./drawing/ghost { Ghost }
 import ./drawing/pose { Pose }
 import ./drawing/splashes { Splashes }
 import ./holding
 import ./pause
 import ./rules/arrival { Arrival }
 import ./rules/attempt { Attempt }
-import ./rules/bath { Cups }
 import ./rules/courses { Course }
-import ./rules/replay { Replay }
 import ./rules/tour { Tour }
 import ./rules/tub { tick_seconds }
 import ./rules/voyage { Voyage }
@@ -19,9 +18,6 @@ const longest_frame_seconds = 0.25
 
 // The tub glides in to the beach for this long before the result covers it.
 const seconds_before_result = 1.2
-
-// The player's best crossing of this course, or their best tour's leg, played again beside them.
-pub data Ghost { replay: Replay, pose: Pose = Pose {} }
 
 // What goes back with the voyage in a rewind.
 data Sights { pose: Pose, ghost: Ghost? }
@@ -53,14 +49,11 @@ pub live personal_best = if @tour is none {
   saved.best_tour.personal_best()
 }
 
-// On a tour, the race is about the water too, so the ghost shows what it has left.
-pub live ghost_cups: Cups? = if @tour is none { none } else { @ghost?.replay.voyage.bath.remaining }
-
 // The race is fair. The ghost sets off with the player, on the same bay, and keeps the same time.
-tested claim if @ghost?.replay.voyage is some(rival) {
+tested claim if @ghost?.replay.voyage is some(ghost) {
   @stage != :moored
-    and rival.bay == @voyage.bay
-    and (rival.ticks == @voyage.ticks or rival.stage == :arrived or @stage == :arrived)
+    and ghost.bay == @voyage.bay
+    and (ghost.ticks == @voyage.ticks or ghost.stage == :arrived or @stage == :arrived)
 }
 
 // A tour has the very water that's in the tub, and has counted this leg exactly if it has arrived.
@@ -151,9 +144,7 @@ fn play_frame(seconds: F64) {
 
 fn follow_voyages(seconds: F64) {
   @pose.follow(@voyage, seconds, @unplayed_seconds)
-  if edit @ghost is some(ghost) {
-    ghost.pose.follow(ghost.replay.voyage, seconds, @unplayed_seconds)
-  }
+  if edit @ghost is some(ghost) { ghost.update_pose(seconds, @unplayed_seconds) }
 }
 
 fn play_tick() {
@@ -168,13 +159,13 @@ fn play_tick() {
     if @stage == :arrived { arrive() } else { cast_off() }
   }
 
-  if edit @ghost is some(ghost) { ghost.replay.advance() }
+  if edit @ghost is some(ghost) { ghost.advance() }
 }
 
+// On a tour, the race is about the water too, so the ghost shows what it has left.
 fn cast_off() {
-  rival = if @tour is none { saved.logbook.best(@course) } else { saved.best_tour.leg(@course) }
-  best = rival else return
-  @ghost = Ghost { replay: Replay(@course.bay(), best.recording) }
+  best = if @tour is none { saved.logbook.best(@course) } else { saved.best_tour.leg(@course) }
+  @ghost = Ghost(@course, best else return, shows_cups: @tour is not none)
 }
 
 fn arrive() {

@@ -27,8 +27,8 @@ pub view BathGauge() {
       <div><dt>"Cups left"</dt><dd id="remaining">{game.voyage.bath.remaining}</dd></div>
       <div><dt>"Spilled"</dt><dd id="spilled">{game.voyage.bath.spilled}</dd></div>
     </dl>
-    if game.ghost_cups is some(cups) {
-      <span class="sr-only" id="rival">"The best tour’s tub has {cups} cups."</span>
+    if game.ghost?.cups() is some(cups) {
+      <span class="sr-only" id="ghost">"The best tour’s tub has {cups} cups."</span>
     }
   </section>
 }

@@ -127,10 +127,10 @@ test "the best tour's own leg races with the water that it had then" {
   save_tour(tab, 1, ticks_waited: 6)
   tab.press("space")
   wait(2s)
-  expect shown(tab, "#remaining, #rival") == "460 | The best tour’s tub has 433 cups."
+  expect shown(tab, "#remaining, #ghost") == "460 | The best tour’s tub has 433 cups."
   tab.set_frame_rate(4)
   wait(13s)
-  expect shown(tab, "#remaining, #rival") == "460 | The best tour’s tub has 420 cups."
+  expect shown(tab, "#remaining, #ghost") == "460 | The best tour’s tub has 420 cups."
 }
 
 test "the best tour races only on a tour, and a course's best only on a single crossing" {

@@ -127,11 +127,11 @@ test "the best tour's tub goes back too, with the water that it had" {
   tab.set_frame_rate(4)
   tab.press("space")
   wait(15s)
-  expect shown(tab, "#remaining, #rival") == "460 | The best tour’s tub has 420 cups."
+  expect shown(tab, "#remaining, #ghost") == "460 | The best tour’s tub has 420 cups."
   tab.press("z")
-  expect shown(tab, "#remaining, #rival") == "460 | The best tour’s tub has 433 cups."
+  expect shown(tab, "#remaining, #ghost") == "460 | The best tour’s tub has 433 cups."
   wait(5s)
-  expect shown(tab, "#remaining, #rival") == "460 | The best tour’s tub has 420 cups."
+  expect shown(tab, "#remaining, #ghost") == "460 | The best tour’s tub has 420 cups."
 }
 
 // What the chart has at the place that Morning Dip's saved best reaches after this many ticks.

@@ -22,7 +22,7 @@ pub fn draw_chart(brush: Brush, frame: Frame) {
   }
 
   if frame.ghost is some(ghost) {
-    spot = plot(brush, bay, ghost.position)
+    spot = plot(brush, bay, ghost.pose.position)
     brush.disc("{porcelain}aa", spot.x, spot.y, 3.5)
   }
 

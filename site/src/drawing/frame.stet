@@ -1,6 +1,6 @@
-import ../rules/bath { Cups }
 import ../rules/courses { Course }
 import ../rules/voyage { Cue, Voyage }
+import ./ghost { Ghost }
 import ./pose { Pose }
 import ./splashes { Splashes }
 
@@ -10,10 +10,7 @@ pub data Frame {
   voyage: read Voyage,
   cue: Cue,
   pose: Pose,
-  // The tub that's replaying the player's best crossing.
-  ghost: Pose?,
-  // What's left in it, if it's on a tour.
-  ghost_cups: Cups?,
+  ghost: read Ghost?,
   splashes: read Splashes,
   seconds: F64,
 }

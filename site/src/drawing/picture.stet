@@ -14,7 +14,7 @@ import ./spray { draw_spray, draw_wake }
 import ./weather { weather_on }
 
 pub fn draw_picture(brush: Brush, frame: Frame) {
-  Frame { course, voyage, cue, pose, ghost, ghost_cups, splashes, seconds } = frame
+  Frame { course, voyage, cue, pose, splashes, seconds, .. } = frame
   camera = Camera.following(pose.position, brush.width, brush.height)
   scene = Scene { brush, camera, weather: weather_on(course), seconds }
   draw_sky(scene)
@@ -23,8 +23,8 @@ pub fn draw_picture(brush: Brush, frame: Frame) {
   draw_wake(scene, splashes)
   draw_ropes(scene, voyage.bay)
   draw_land(scene, voyage.bay)
-  if ghost is some(rival) {
-    Bathtub { scene, pose: rival, bath: Bath() }.draw_as_ghost(ghost_cups)
+  if frame.ghost is some(ghost) {
+    Bathtub { scene, pose: ghost.pose, bath: Bath() }.draw_as_ghost(ghost.cups())
   }
 
   if voyage.stage != :arrived { draw_aim(scene, pose, cue) }

@@ -31,10 +31,10 @@ view Page() {
     <Toolbar/>
     if pause.is_on { <PauseDialog/> }
     if game.shows_result {
-      match game.tour {
-        none => <ResultDialog score={game.voyage.score()}/>
-        some(tour) if tour.is_finished() => <TourDialog tour={tour}/>
-        some(tour) => <LegDialog tour={tour} score={game.voyage.score()}/>
+      match game.outing {
+        :crossing(_) => <ResultDialog score={game.voyage.score()}/>
+        :leg(_, tour) if tour.is_finished() => <TourDialog tour={tour}/>
+        :leg(_, tour) => <LegDialog tour={tour} score={game.voyage.score()}/>
       }
     }
   </main>

@@ -3,15 +3,14 @@ import ./drawing/ghost { Ghost }
 import ./drawing/pose { Pose }
 import ./drawing/splashes { Splashes }
 import ./holding
+import ./outing { Outing }
 import ./pause
 import ./rules/arrival { Arrival }
 import ./rules/attempt { Attempt }
 import ./rules/courses { Course }
-import ./rules/tour { Tour }
 import ./rules/tub { tick_seconds }
-import ./rules/voyage { Voyage }
-import ./saved
 import ./sound
+import ./touring { Overtaken }
 
 // After a longer gap between frames, the game slows down instead of jumping ahead.
 const longest_frame_seconds = 0.25
@@ -22,32 +21,24 @@ const seconds_before_result = 1.2
 // What goes back with the voyage in a rewind.
 data Sights { pose: Pose, ghost: Ghost? }
 
-pub var course = Course.morning
-
-// The tour that this crossing is a leg of. It counts the leg from the moment of arrival.
-pub var tour: Tour? = none
-
+pub var outing = Outing.crossing(:morning)
 pub var pose = Pose {}
 pub var ghost: Ghost? = none
 pub var splashes = Splashes {}
 pub var seconds_shown = 0.0
 pub var is_new_best = false
 
-var attempt: Attempt<Sights> = Attempt(Voyage(Course.morning.bay()))
+var attempt: Attempt<Sights> = @outing.new_attempt()
 var seconds_ashore = 0.0
 var unplayed_seconds = 0.0
 
+pub live course = @outing.course()
+pub live personal_best = @outing.personal_best()
 pub live voyage = @attempt.voyage
 pub live stage = @voyage.stage
 pub live shows_result = @seconds_ashore >= seconds_before_result
 pub live can_rewind = @attempt.can_rewind()
 pub live cue = @voyage.cue()
-
-pub live personal_best = if @tour is none {
-  saved.logbook.personal_best(@course)
-} else {
-  saved.best_tour.personal_best()
-}
 
 // The race is fair. The ghost sets off with the player, on the same bay, and keeps the same time.
 tested claim if @ghost?.replay.voyage is some(ghost) {
@@ -57,54 +48,25 @@ tested claim if @ghost?.replay.voyage is some(ghost) {
 }
 
 // A tour has the very water that's in the tub, and has counted this leg exactly if it has arrived.
-tested claim if @tour is some(tour) {
+tested claim if @outing is :leg(_, tour) {
   (tour.cups == @voyage.bath.remaining or not tour.has_begun())
     and tour.legs.size == Int(@course) + if @stage == :arrived { 1 } else { 0 }
 }
 
-// Abandons any crossing, and waits at the start of this course with a full bath.
-pub fn moor_at(chosen: Course) {
-  @tour = none
-  moor(chosen, Voyage(chosen.bay()))
-}
+pub fn moor_at(chosen: Course) { moor(:crossing(chosen)) }
+pub fn moor_on_tour() { moor(Outing.next_leg()) }
+pub fn start_over() { moor(@outing.again()) }
 
-// Abandons any crossing, and waits where the saved tour stands.
-pub fn moor_on_tour() {
-  @tour = saved.tour
-  moor(saved.tour.course(), saved.tour.moor())
-}
-
-// If another tab has moved the tour on since it was `seen`, it isn't given up.
-pub fn give_up(seen: Tour) {
-  _ = saved.replace_tour(seen, Tour())
-  moor_on_tour()
-}
-
-task open_on_unfinished_tour {
-  if saved.tour.has_begun() { moor_on_tour() }
-}
-
-// A finished tour is no longer the saved one, so its result stays up.
-task follow_other_tabs {
-  restart on saved.tour
-
-  if @tour is some(tour) and not tour.is_finished() and tour != saved.tour { moor_on_tour() }
-}
-
-fn moor(chosen: Course, take moored: Voyage) {
-  @course = chosen
-  @attempt = Attempt(moored, is_on_tour: @tour is not none)
+// Abandons any try, and waits at the start of a new one.
+fn moor(take chosen: Outing) {
+  @attempt = chosen.new_attempt()
+  @outing = chosen
   @pose = Pose {}
   @ghost = none
   @splashes = Splashes {}
+  @seconds_ashore = 0.0
   holding.let_go_of_everything()
   pause.end()
-  @seconds_ashore = 0.0
-}
-
-// On a tour, this goes on to the next leg if this one has arrived.
-pub fn start_over() {
-  if @tour is none { moor_at(@course) } else { moor_on_tour() }
 }
 
 pub fn rewind() {
@@ -148,46 +110,27 @@ fn follow_voyages(seconds: F64) {
 }
 
 fn play_tick() {
-  (line, stage_before) = (holding.next_line(), @stage)
-  events = @attempt.advance(line, Sights { pose: @pose, ghost: @ghost })
+  stage_before = @stage
+  events = @attempt.advance(holding.next_line(), Sights { pose: @pose, ghost: @ghost })
   @splashes.advance(@voyage, events, @pose.ahead())
   sound.play_events(events)
-  is_news = @stage != stage_before or events.spill.total() > 0
-  if is_news and not keep_tour() { return moor_on_tour() }
 
-  if @stage != stage_before {
-    if @stage == :arrived { arrive() } else { cast_off() }
+  // Each spill is saved at once, so that leaving the page can't bring its cups back.
+  is_new_stage = @stage != stage_before
+  if is_new_stage or events.spill.total() > 0 {
+    @outing = @outing.save_progress(@voyage, @attempt.recording) catch Overtaken(_) {
+      // This try is abandoned, for the tour as the other tab left it.
+      return moor_on_tour()
+    }
   }
 
+  if is_new_stage and @stage == :under_way { @ghost = @outing.new_ghost() }
+  if is_new_stage and @stage == :arrived { arrive() }
   if edit @ghost is some(ghost) { ghost.advance() }
 }
 
-// On a tour, the race is about the water too, so the ghost shows what it has left.
-fn cast_off() {
-  best = if @tour is none { saved.logbook.best(@course) } else { saved.best_tour.leg(@course) }
-  @ghost = Ghost(@course, best else return, shows_cups: @tour is not none)
-}
-
 fn arrive() {
-  if @tour is some(tour) {
-    sound.play_fanfare(tour.ducks())
-    @is_new_best = tour.is_finished() and saved.log_tour(tour)
-    return
-  }
-
   score = @voyage.score()
-  sound.play_fanfare(@course.ducks_for(score))
-  @is_new_best = saved.log_crossing(@course, Arrival { score, recording: @attempt.recording })
-}
-
-// Each spill is saved at once, so that leaving the page can't bring its cups back. Returns false if
-// another tab has changed the tour, and this one hadn't yet heard.
-fn keep_tour() -> Bool {
-  seen = @tour else return true
-  var latest = seen
-  latest.follow(@voyage, @attempt.recording)
-  if latest != seen and not saved.replace_tour(seen, latest) { return false }
-
-  @tour = latest
-  true
+  sound.play_fanfare(@outing.ducks_won(score))
+  @is_new_best = @outing.log(Arrival { score, recording: @attempt.recording })
 }

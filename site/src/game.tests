@@ -1,7 +1,7 @@
 import test_tabs { css, open_tab, role, wait }
 import ./helpers { cross_without_steering, figures, hold_space, open_game, shown }
 import ./rules/kite { Line }
-import ./rules/voyage { Cue }
+import ./rules/voyage { Cue, Voyage }
 
 with test_tabs
 

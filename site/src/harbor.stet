@@ -10,6 +10,7 @@ import ./game
 import ./rules/courses { Course, describe }
 import ./rules/tour { Tour, leg_title }
 import ./saved
+import ./touring
 
 pub view Title() {
   <hgroup class="title">
@@ -24,12 +25,18 @@ const choices: List<Choice> =
   Course.all.map(course => Choice.crossing(course)) + [Choice.grand_tour]
 
 pub view CoursePicker() {
+  live chosen: Choice = if game.outing is :crossing(course) {
+    :crossing(course)
+  } else {
+    :grand_tour
+  }
+
   <section class="panel courses" aria-label="Choose a crossing">
     <tabs.Tabs
       id="courses"
       aria-label="Crossings"
       items={choices}
-      selected={if game.tour is none { Choice.crossing(game.course) } else { Choice.grand_tour }}
+      selected={@chosen}
       on.select={
         if value is :crossing(course) { game.moor_at(course) } else { game.moor_on_tour() }
       }
@@ -45,7 +52,7 @@ pub view CoursePicker() {
       }
     </tabs.Tabs>
     <tabs.Panel id="courses">
-      if game.tour is some(tour) { <AboutTour tour={tour}/> } else { <AboutCourse/> }
+      if game.outing is :leg(_, tour) { <AboutTour tour={tour}/> } else { <AboutCourse/> }
     </tabs.Panel>
   </section>
 }
@@ -95,7 +102,7 @@ view NewTour(tour: Tour) {
       </p>
       <footer>
         <button autofocus on.click={@is_asking = false}>"Keep sailing"</button>
-        <button class="danger" on.click={game.give_up(tour)}>"Give up"</button>
+        <button class="danger" on.click={touring.give_up(tour)}>"Give up"</button>
       </footer>
     </dialog.AlertDialog>
   }

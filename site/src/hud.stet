@@ -16,7 +16,7 @@ pub view Progress() {
 
 pub view BathGauge() {
   <section class="panel gauge" aria-label="The bath">
-    if game.tour is not none {
+    if game.outing is :leg(_, _) {
       <p class="leg">
         {leg_title(game.course)}
         if saved.is_tour_unsaved { " (not saved)" }

@@ -5,6 +5,7 @@ import ./drawing/chart { draw_chart }
 import ./drawing/cutaway { draw_cutaway }
 import ./drawing/picture { draw_picture }
 import ./drawing/frame { Frame }
+import ./frame_loop
 import ./game
 
 pub table Subject | description: Str {
@@ -33,7 +34,7 @@ fn keep_painted(canvas: HTMLCanvasElement, subject: Subject) {
       pose: game.pose,
       ghost: game.ghost,
       splashes: game.splashes,
-      seconds: game.seconds_shown,
+      seconds: frame_loop.seconds_shown,
     }
 
     match subject {

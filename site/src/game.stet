@@ -1,19 +1,16 @@
-// The crossing that's being played, and the loop that runs it.
+// The try that's being played, from its mooring to the beach.
 import ./drawing/ghost { Ghost }
 import ./drawing/pose { Pose }
 import ./drawing/splashes { Splashes }
+import ./frame_loop
 import ./holding
 import ./outing { Outing }
 import ./pause
 import ./rules/arrival { Arrival }
 import ./rules/attempt { Attempt }
 import ./rules/courses { Course }
-import ./rules/tub { tick_seconds }
 import ./sound
 import ./touring { Overtaken }
-
-// After a longer gap between frames, the game slows down instead of jumping ahead.
-const longest_frame_seconds = 0.25
 
 // The tub glides in to the beach for this long before the result covers it.
 const seconds_before_result = 1.2
@@ -25,12 +22,10 @@ pub var outing = Outing.crossing(:morning)
 pub var pose = Pose {}
 pub var ghost: Ghost? = none
 pub var splashes = Splashes {}
-pub var seconds_shown = 0.0
 pub var is_new_best = false
 
 var attempt: Attempt<Sights> = @outing.new_attempt()
 var seconds_ashore = 0.0
-var unplayed_seconds = 0.0
 
 pub live course = @outing.course()
 pub live personal_best = @outing.personal_best()
@@ -76,40 +71,10 @@ pub fn rewind() {
   @splashes = Splashes {}
   holding.forget_taps()
   pause.end()
-  follow_voyages(0.0)
+  update_poses(0.0)
 }
 
-task play {
-  run while not pause.is_on
-
-  var last_frame = await Window.next_frame()
-  loop {
-    now = await Window.next_frame()
-    play_frame(min((now - last_frame) / 1000.0, longest_frame_seconds))
-    last_frame = now
-  }
-}
-
-// The rules run in ticks of one length, so a crossing plays the same at any frame rate.
-fn play_frame(seconds: F64) {
-  if @stage == :arrived { @seconds_ashore += seconds }
-
-  @seconds_shown += seconds
-  @unplayed_seconds += seconds
-  while @unplayed_seconds >= tick_seconds {
-    @unplayed_seconds -= tick_seconds
-    play_tick()
-  }
-
-  follow_voyages(seconds)
-}
-
-fn follow_voyages(seconds: F64) {
-  @pose.follow(@voyage, seconds, @unplayed_seconds)
-  if edit @ghost is some(ghost) { ghost.update_pose(seconds, @unplayed_seconds) }
-}
-
-fn play_tick() {
+pub fn play_tick() {
   stage_before = @stage
   events = @attempt.advance(holding.next_line(), Sights { pose: @pose, ghost: @ghost })
   @splashes.advance(@voyage, events, @pose.ahead())
@@ -133,4 +98,14 @@ fn arrive() {
   score = @voyage.score()
   sound.play_fanfare(@outing.ducks_won(score))
   @is_new_best = @outing.log(Arrival { score, recording: @attempt.recording })
+}
+
+pub fn count_time_ashore(seconds: F64) {
+  if @stage == :arrived { @seconds_ashore += seconds }
+}
+
+// Brings both tubs to where they should be drawn, this many seconds after they last were.
+pub fn update_poses(seconds: F64) {
+  @pose.follow(@voyage, seconds, frame_loop.unplayed_seconds)
+  if edit @ghost is some(ghost) { ghost.update_pose(seconds, frame_loop.unplayed_seconds) }
 }

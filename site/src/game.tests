@@ -56,12 +56,3 @@ test "a best belongs to its own course, and another bath stays on that course" {
   tab.click(role(:tab, "1 Morning Dip 0 of 3 ducks"))
   expect shown(tab, ".best") == "Reach the far beach to win a duck."
 }
-
-test "after a long gap between frames, the crossing doesn't jump ahead" {
-  set_time_limit(2m)
-  tab = open_tab("/")
-  tab.set_frame_rate(1)
-  wait(1s)
-  hold_space(tab, 4s)
-  expect shown(tab, "#time") == "1.0 s"
-}

@@ -13,11 +13,6 @@
   --font-heading: "Cooper Black", "Bookman Old Style", Georgia, serif;
 }
 
-/* A finger on the bay is a tug, so nobody could pinch their way back from a zoom. Fingers only
-   scroll the dialogs. index.html fixes the scale too, since a phone keeps a zoom through a reload. */
-html { touch-action: none }
-dialog { touch-action: pan-y }
-
 main {
   position: fixed;
   inset: 0;
@@ -30,7 +25,21 @@ main {
 
 canvas { display: block }
 
-.bay, .tug { touch-action: none; cursor: pointer }
+/* Touch */
+
+/* A finger on the bay is a tug, so nobody could pinch their way back from a zoom. Fingers only
+   scroll the dialogs. index.html fixes the scale too, since a phone keeps a zoom through a reload. */
+html, .bay, .tug, .tug button { touch-action: none }
+dialog { touch-action: pan-y }
+
+/* A finger beside the pause dialog holds the line, and would lose it if it began a scroll. It goes by
+   the dialog's own touch-action, so only the help inside it may scroll. */
+.pause { touch-action: none }
+.help { touch-action: pan-y }
+
+/* The bay, and the panels over it */
+
+.bay, .tug { cursor: pointer }
 .bay, #bay { width: 100%; height: 100% }
 
 .panel {
@@ -64,7 +73,6 @@ canvas { display: block }
   color: var(--ink);
   line-height: 1.2;
   text-align: center;
-  touch-action: none;
 }
 
 .tug strong { font-size: 1.3rem; font-weight: 800 }
@@ -123,7 +131,7 @@ canvas { display: block }
 .courses { left: var(--edge); bottom: calc(var(--edge) + 2px); width: min(330px, 35%); padding: 14px 16px; container-type: inline-size }
 .courses [role="tablist"] { display: grid; grid-auto-columns: 1fr; grid-auto-flow: column; gap: 4px; margin: 0; border: 0; box-shadow: none; overflow: visible }
 .courses [role="tabpanel"] { margin: 0; padding: 10px 0 0 }
-.courses h2:where(:not(dialog *)) { font-size: 1.35rem; font-weight: 800 }
+.choice-name { font-size: 1.35rem; font-weight: 800 }
 .courses p { margin: 2px 0 0 }
 .courses .best { margin-top: 6px; font-size: 0.85rem; font-weight: 700 }
 .blurb { min-height: 2lh }
@@ -157,6 +165,8 @@ canvas { display: block }
   .courses [role="tab"] { min-height: 34px; padding: 2px 0; font-size: 0.95rem; line-height: 1.1 }
 }
 
+/* The tour's panel on the first screen, at every size */
+
 .tour { display: grid; grid-template: "title again" "leg leg" "standing standing" "best best" / 1fr auto; align-items: center }
 .tour > h2 { grid-area: title; margin: 0; white-space: nowrap }
 .tour .leg { grid-area: leg }
@@ -164,9 +174,26 @@ canvas { display: block }
 .tour .best { grid-area: best }
 .new-tour { grid-area: again; height: 30px; min-height: 0; padding: 0 8px; font-size: 0.8rem }
 
+/* A narrow panel has no room for "New tour" beside the title. */
 @container (max-width: 240px) {
   .tour { grid-template: "title" "leg" "standing" "best" "again" / 1fr }
   .new-tour { margin-top: 3px }
+}
+
+/* Upright, it takes only three short lines, or it would cover the tub. */
+@media (orientation: portrait) and (max-width: 700px) {
+  .tour { grid-template: "title leg again" "standing standing again" "best best best" / auto 1fr auto; column-gap: 6px }
+}
+
+/* The narrowest windows leave out the course's name, to keep the leg to one line. */
+@media (max-width: 359px) {
+  .tour .leg span { display: none }
+}
+
+/* On a small screen it has more to say than a course does, so its text is smaller still. */
+@media (max-width: 700px), (max-height: 520px) {
+  .courses .tour > h2 { font-size: 0.95rem; line-height: 1.2 }
+  .courses .tour > p { margin: 0; font-size: 0.75rem; line-height: 1.25 }
 }
 
 /* The toolbar and the dialogs */
@@ -180,10 +207,9 @@ dialog::backdrop { background: #0b2a4422; backdrop-filter: none }
 dialog h2 { font-size: 1.7rem; font-weight: 800 }
 dialog p { color: inherit }
 
-/* A finger beside the pause dialog holds the line, and would lose it if it began a scroll. It goes by
-   the dialog's own touch-action, so the help fills the dialog and does the scrolling. */
-.pause { display: flex; flex-direction: column; padding: 0; overflow: hidden; touch-action: none }
-.help { padding: 24px; overflow: auto; overscroll-behavior: contain; touch-action: pan-y }
+/* The help fills the dialog and does the scrolling, for the sake of the touch rules above. */
+.pause { display: flex; flex-direction: column; padding: 0; overflow: hidden }
+.help { padding: 24px; overflow: auto; overscroll-behavior: contain }
 .help > :is(h2, p) { margin-bottom: 16px }
 .help footer { flex-wrap: wrap; margin-top: 24px }
 
@@ -218,7 +244,9 @@ dialog footer .rewind { flex-basis: 100% }
 .sum > div { display: flex; align-items: baseline; justify-content: space-between; font-variant-numeric: tabular-nums }
 .sum dt { color: inherit; font: inherit }
 .sum dd { font-weight: 800 }
-.sum > :nth-child(3) { padding-top: 4px; border-top: 1px solid }
+
+/* A thin line goes above a leg's own score, and a thick one above the total. */
+.sum > .subtotal { padding-top: 4px; border-top: 1px solid }
 .sum > :last-child { padding-top: 4px; border-top: 2px solid; font-size: 1.4rem; font-weight: 800 }
 
 .legs { --row-background: var(--cream); flex: none; border: 0; background: none; font-size: 0.9rem }
@@ -253,9 +281,6 @@ dialog footer .rewind { flex-basis: 100% }
   .moored .tug button { height: 56px; border-radius: 18px }
   .courses { right: var(--edge); bottom: calc(var(--edge) + 72px); width: auto; padding: 8px 10px }
   .courses [role="tab"] { min-height: 42px; padding: 2px 0; line-height: 1.3 }
-
-  /* A tour takes only three short lines, or the panel would cover the tub. */
-  .tour { grid-template: "title leg again" "standing standing again" "best best best" / auto 1fr auto; column-gap: 6px }
   .lesson { bottom: calc(var(--edge) + 2px); left: var(--edge); width: var(--lesson-width); padding: 4px 10px; border-radius: 12px }
   .lesson .how-to { line-height: 1.25 }
 }
@@ -281,10 +306,6 @@ dialog footer .rewind { flex-basis: 100% }
   .lesson .brief { display: grid }
 }
 
-@media (max-width: 359px) {
-  .tour .leg span { display: none }
-}
-
 /* A whole tour's result has to be tighter to fit. */
 @media (max-width: 600px), (max-height: 600px) {
   .result:has(.legs) { gap: 0; padding: 8px 16px 12px; font-size: 0.85rem; line-height: 1.25 }
@@ -302,11 +323,9 @@ dialog footer .rewind { flex-basis: 100% }
 
 @media (max-width: 700px), (max-height: 520px) {
   .blurb { display: none }
-  .courses h2:where(:not(dialog *)) { font-size: 1.1rem }
+  .choice-name { font-size: 1.1rem }
   .courses [role="tabpanel"] { padding-top: 4px }
   .courses .best { margin: 0; font-size: 0.8rem }
-  .courses .tour > h2 { font-size: 0.95rem; line-height: 1.2 }
-  .courses .tour > p { margin: 0; font-size: 0.75rem; line-height: 1.25 }
   .lesson .how-to { gap: 2px; font-size: 0.78rem }
   .figures dd { font-size: 1.15rem }
 }

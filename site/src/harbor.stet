@@ -58,14 +58,14 @@ pub view CoursePicker() {
 }
 
 view AboutCourse() {
-  <h2>{game.course.title}</h2>
+  <h2 class="choice-name">{game.course.title}</h2>
   <p class="blurb">{describe(game.course)}</p>
   <BestToBeat/>
 }
 
 view AboutTour(tour: Tour) {
   <div class="tour">
-    <h2>"Grand Tour"</h2>
+    <h2 class="choice-name">"Grand Tour"</h2>
     <p class="leg"><b>{leg_title(game.course)}</b><span>": {game.course.title}"</span></p>
     <p class="standing">
       if tour.has_begun() {

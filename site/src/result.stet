@@ -45,7 +45,7 @@ pub view LegDialog(tour: Tour, score: Score) {
     <Heading words={verdict(@spilled)}/>
     <dl class="sum">
       <ScoreRows score={score} spilled={@spilled}/>
-      <Row label={leg_title(game.course)} points={score.points()}/>
+      <Row class="subtotal" label={leg_title(game.course)} points={score.points()}/>
       <Row label="Total so far" points={tour.total()}/>
     </dl>
     <footer><Button class="primary" on.press={game.moor_on_tour()}>"Next leg"</Button></footer>
@@ -104,8 +104,8 @@ view ScoreRows(score: Score, spilled: Cups) {
   <Row label="{score.cups} cups left, {spilled} spilled" points={score.bath_points()}/>
 }
 
-view Row(label: Str, points: Int) {
-  <div><dt>{label}</dt><dd>{points.with_commas()}</dd></div>
+view Row(label: Str, points: Int, ...div) {
+  <div ...><dt>{label}</dt><dd>{points.with_commas()}</dd></div>
 }
 
 view ComparedWithBest() {

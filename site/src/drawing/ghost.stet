@@ -13,7 +13,9 @@ pub fn Ghost.new(course: Course, best: Arrival, shows_cups: Bool = false) -> Gho
 }
 
 // What's left in its bath, if it shows that.
-pub fn Ghost.cups(self) -> Cups? { if @shows_cups { @replay.voyage.bath.remaining } else { none } }
+pub fn Ghost.cups(self) -> Cups? {
+  if @shows_cups { @replay.voyage.bath.remaining } else { none }
+}
 
 // Plays one tick.
 pub fn Ghost.advance(edit self) { @replay.advance() }

@@ -117,6 +117,14 @@ test "never letting go doesn't win three ducks" {
   }
 }
 
+// README.md gives this as a first crossing.
+test "holding from any moment crosses Morning Dip in under a minute, with at least 280 cups" {
+  for launch in 0..Course.morning.bay().ticks_per_eight {
+    score = never_letting_go(:morning, launch)
+    expect score.ticks < 3600 and score.cups >= 280 and Course.morning.ducks_for(score) >= 1
+  }
+}
+
 test "three ducks can be won on the tour" {
   var cups: Cups = 500, total = 0
   for course in Course.all {
